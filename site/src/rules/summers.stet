@@ -1,0 +1,52 @@
+// Plans which summers melt which glacier, and when the sled was lost.
+import random { Rng }
+import ./glacier { Fate }
+import ./stripe { telling_run }
+
+// The most years that go missing at one crust.
+pub const longest_melt = 3
+
+pub table Side | title: Str {
+  west         | "West"
+  east         | "East"
+}
+
+pub fn Side.other(self) -> Side {
+  if self == :west { :east } else { :west }
+}
+
+// A warm summer strikes one side of the ridge, so there's no way to write one that melts both.
+pub type Summer = cool | thaws(Side) | melts(Side)
+
+pub fn Summer.fate_on(self, side: Side) -> Fate {
+  match self {
+    :thaws(struck) if struck == side => :thawed
+    :melts(struck) if struck == side => :melted
+    else => :kept
+  }
+}
+
+// Gives a summer for each age. Between warm spells, and just above the sled, both glaciers share
+// enough unbroken years to be matched.
+pub fn plan(length: Size, sled_age: Int, edit rng: Rng) -> List<Summer> {
+  require telling_run <= sled_age < length
+  claim result.size == length and result[0] == :cool and result[sled_age] == :cool
+
+  var summers = List.filled(length, Summer.cool)
+  var side: Side = if rng.chance(0.5) { :west } else { :east }
+  var age = telling_run + rng.between(1, 2)
+  var spells = 0
+  while age <= sled_age - telling_run {
+    // The first two spells always take years, one from each glacier.
+    room = sled_age - telling_run + 1 - age
+    lost = if spells < 2 or rng.chance(0.8) { rng.between(1, min(longest_melt, room)) } else { 0 }
+    if lost == 0 { summers[age] = :thaws(side) }
+    for melted in age..age + lost { summers[melted] = :melts(side) }
+
+    age += lost + telling_run + rng.between(0, 2)
+    if spells == 0 or rng.chance(0.8) { side = side.other() }
+    spells += 1
+  }
+
+  summers
+}

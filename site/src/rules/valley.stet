@@ -1,0 +1,53 @@
+// The hidden truth of one puzzle: two glaciers, the weather that made them, and the sled's age.
+import random
+import ./glacier { Glacier }
+import ./history { History }
+import ./level { Level }
+import ./summers { Side }
+
+pub type ValleyNumber = Int where 1 <= it <= 9999, "Pick a number from 1 to 9999."
+
+pub type Valley {
+  pub readonly history: History,
+  pub readonly west: Glacier,
+  pub readonly east: Glacier,
+  pub readonly sled_side: Side,
+  pub readonly sled_age: Int,
+}
+  // Every layer belongs to one year of the same history.
+  claim @west.records(@history.years, @sled_age) and @east.records(@history.years, @sled_age)
+  // Each year back to the sled survives in at least one glacier.
+  claim every age in 0..=@sled_age { @west.has_year(age) or @east.has_year(age) }
+  // The sled is there to be found.
+  claim @glacier(@sled_side).layers.any(layer => layer.stripe.has_sled)
+
+pub fn Valley.glacier(self, side: Side) -> read Glacier {
+  if side == :west { @west } else { @east }
+}
+
+// The same level and number always give the same valley, so a friend can try it too.
+pub fn Valley.new(level: Level, number: ValleyNumber) -> Valley {
+  claim result.history.years.size == level.years
+
+  var rng = random.stream(number, Int(level))
+  weather = history.invent(level.years, edit rng)
+  sled_age = level.years - rng.between(3, 9)
+  sled_side: Side = if rng.chance(0.5) { :west } else { :east }
+  plan = summers.plan(level.years, sled_age, edit rng)
+
+  west_fates = plan.map(summer => summer.fate_on(:west))
+  east_fates = plan.map(summer => summer.fate_on(:east))
+  west = glacier.form(
+    weather.years,
+    west_fates,
+    if sled_side == :west { sled_age } else { none },
+    edit rng,
+  )
+  east = glacier.form(
+    weather.years,
+    east_fates,
+    if sled_side == :east { sled_age } else { none },
+    edit rng,
+  )
+  Valley { history: weather, west, east, sled_side, sled_age }
+}
