@@ -1,4 +1,5 @@
 // Ice for tests, written as text.
+import ./bench { Bench }
 import ./core { Piece, Spot }
 import ./stripe { Ash, Stripe }
 
@@ -27,4 +28,14 @@ pub fn ice(text: Str, top: Int = 0) -> List<Stripe> {
 // The pieces of a core whose first stripe is at this depth.
 pub fn core_of(text: Str, top: Int = 0) -> List<Piece> {
   core.cut(ice(text, top: top), Spot { side: :west, top })
+}
+
+// A bench of 20 columns. Each core is given by its stripes, its depth and its column.
+pub fn bench_of(cores: [(Str, Int, Int)]) -> Bench {
+  var bench = Bench(20)
+  for (text, top, column) in cores {
+    bench.lay(Spot { side: :west, top }, core_of(text, top: top), column)
+  }
+
+  bench
 }

@@ -1,0 +1,149 @@
+// The workbench, where the player lays cores out along a ruler with one column for each year.
+// Column 0 is the newest year.
+import ./core { Piece, Spot }
+import ./stripe { Stripe }
+import ./summers { longest_melt }
+
+// A piece on the bench. `core` is its core's place in `Bench.spots`, and `start` is the column of
+// its top stripe.
+pub data Placed { core: Int, start: Int, piece: Piece }
+
+pub fn Placed.end(self) -> Int { @start + @piece.size() }
+
+pub fn Placed.stripe_at(self, column: Int) -> Stripe? {
+  if @start <= column < @end() { @piece.stripes[column - @start] } else { none }
+}
+
+// Cores are listed in the order that they were drilled, and each one's pieces from the top down.
+pub type Bench {
+  pub readonly columns: Size,
+  pub readonly spots: List<Spot>,
+  pub readonly pieces: List<Placed>,
+}
+  claim every placed in @pieces { 0 <= placed.core < @spots.size }
+  // Nothing hangs off the bench, and the surface stays at the newest year.
+  claim every placed in @pieces { is_on_bench(placed, @columns) }
+  // However a core is moved, its deeper pieces stay at older years.
+  claim every lower in 0..@pieces.size {
+    every upper in 0..lower { are_in_order(@pieces[upper], @pieces[lower]) }
+  }
+
+fn is_on_bench(placed: Placed, columns: Int) -> Bool {
+  0 <= placed.start
+    and placed.end() <= columns
+    and (placed.start == 0 or not placed.piece.is_from_surface())
+}
+
+fn are_in_order(upper: Placed, lower: Placed) -> Bool {
+  upper.core != lower.core or upper.end() <= lower.start
+}
+
+fn is_legal(pieces: [Placed], columns: Int) -> Bool {
+  claim result
+    == ((every placed in pieces { is_on_bench(placed, columns) })
+      and every lower in 0..pieces.size {
+        every upper in 0..lower { are_in_order(pieces[upper], pieces[lower]) }
+      })
+
+  for lower, placed in pieces {
+    if not is_on_bench(placed, columns) { return false }
+    if not pieces[..lower].all(upper => are_in_order(upper, placed)) { return false }
+  }
+
+  true
+}
+
+pub fn Bench.new(columns: Size) -> Bench { Bench { columns, spots: [], pieces: [] } }
+
+// The pieces, without their places.
+pub spec fn Bench.ice(self) -> [Piece] { @pieces.map(placed => placed.piece) }
+
+pub fn Bench.starts(self) -> List<Int> { @pieces.map(placed => placed.start) }
+
+// Lays a new core with no gaps, as near to a column as it fits.
+pub fn Bench.lay(edit self, spot: Spot, pieces: [Piece], near: Int) {
+  claim @spots == old @spots + [spot] and @ice() == old @ice() + pieces
+
+  length = pieces.sum(piece => piece.size())
+  var start = if spot.top == 0 { 0 } else { near.clamp(0, @columns - length) }
+  var laid = @pieces
+  for done, piece in pieces {
+    invariant laid.map(placed => placed.piece) == @ice() + pieces[..done]
+
+    laid.push(Placed { core: @spots.size, start, piece })
+    start += piece.size()
+  }
+
+  if not is_legal(laid, @columns) { panic("a core has more stripes than its valley has years") }
+  @spots.push(spot)
+  @pieces = laid
+}
+
+// Puts each piece at its column in `starts`, unless that would break one of the bench's rules.
+pub fn Bench.arrange(edit self, starts: [Int]) -> Bool {
+  claim @spots == old @spots and @ice() == old @ice()
+  claim if result { @starts() == starts } else { identical(self, old self) }
+
+  if starts.size != @pieces.size or starts.any(start => start > @columns) { return false }
+  moved = List.filled_by(starts.size, i => Placed { ..@pieces[i], start: starts[i] })
+  if not is_legal(moved, @columns) { return false }
+  @pieces = moved
+  true
+}
+
+// The places in `pieces` of a core's top and bottom pieces.
+pub fn Bench.top_piece(self, core: Int) -> Int {
+  @pieces.find_where(placed => placed.core == core) else panic("there's no such core")
+}
+
+pub fn Bench.bottom_piece(self, core: Int) -> Int {
+  @pieces.find_last_where(placed => placed.core == core) else panic("there's no such core")
+}
+
+pub fn Bench.start_of(self, core: Int) -> Int { @pieces[@top_piece(core)].start }
+pub fn Bench.end_of(self, core: Int) -> Int { @pieces[@bottom_piece(core)].end() }
+
+pub fn Bench.is_pinned(self, core: Int) -> Bool {
+  @pieces[@top_piece(core)].piece.is_from_surface()
+}
+
+// The years left empty above a piece. It's none for the top piece of a core.
+pub fn Bench.gap_above(self, piece: Int) -> Int? {
+  if piece == @top_piece(@pieces[piece].core) { return none }
+  @pieces[piece].start - @pieces[piece - 1].end()
+}
+
+// The starts that the pieces would have if those from `first` to `last` were moved.
+fn Bench.shifted(self, first: Int, last: Int, by: Int) -> List<Int> {
+  List.filled_by(@pieces.size, i => @pieces[i].start + if first <= i <= last { by } else { 0 })
+}
+
+// The starts with a whole core moved as near to a column as it fits.
+pub fn Bench.with_core_at(self, core: Int, column: Int) -> List<Int> {
+  if @is_pinned(core) { return @starts() }
+  length = @end_of(core) - @start_of(core)
+  @shifted(
+    @top_piece(core),
+    @bottom_piece(core),
+    column.clamp(0, @columns - length) - @start_of(core),
+  )
+}
+
+// The part of a core that makes way when a gap changes.
+pub type Part = upper | lower
+
+// The starts with the gap above a piece made wider or narrower, or none if it can't be. If the part
+// that should move is stuck, the other one does.
+pub fn Bench.with_gap_changed(self, piece: Int, by: Int, moving: Part) -> List<Int>? {
+  gap = try @gap_above(piece)
+  if not (0 <= gap + by <= longest_melt) { return none }
+
+  core = @pieces[piece].core
+  can_move_upper = not @is_pinned(core) and @start_of(core) - by >= 0
+  can_move_lower = @end_of(core) + by <= @columns
+  if can_move_upper and (moving == :upper or not can_move_lower) {
+    return @shifted(@top_piece(core), piece - 1, -by)
+  }
+
+  if can_move_lower { @shifted(piece, @bottom_piece(core), by) } else { none }
+}
