@@ -10,9 +10,9 @@ pub data Placed { core: Int, start: Int, piece: Piece }
 
 pub fn Placed.end(self) -> Int { @start + @piece.size() }
 
-pub fn Placed.stripe_at(self, column: Int) -> Stripe? {
-  if @start <= column < @end() { @piece.stripes[column - @start] } else { none }
-}
+pub fn Placed.covers(self, column: Int) -> Bool { @start <= column < @end() }
+
+pub fn Placed.stripe_in(self, column: Int) -> Stripe { @piece.stripes[column - @start] }
 
 // Cores are listed in the order that they were drilled, and each one's pieces from the top down.
 pub type Bench {

@@ -1,0 +1,103 @@
+// Matching cores, and the bridge of matches that leads down from the surface. Everything here is
+// worked out from the pieces on the bench, which carry no dates.
+import ./bench { Placed }
+import ./stripe { Stripe, telling_run }
+
+// Two pieces tie if they match wherever they overlap, and that's four stripes or includes ash.
+pub fn ties(a: Placed, b: Placed) -> Bool {
+  spec overlap = range_list(max(a.start, b.start), min(a.end(), b.end()))
+  claim result
+    == ((every column in overlap { a.stripe_in(column).matches(b.stripe_in(column)) })
+      and (overlap.size >= telling_run
+        or any column in overlap { a.stripe_in(column).ash is not none }))
+
+  from = max(a.start, b.start)
+  to = min(a.end(), b.end())
+  var has_ash = false
+  for column in from..to {
+    if not a.stripe_in(column).matches(b.stripe_in(column)) { return false }
+    if a.stripe_in(column).ash is not none { has_ash = true }
+  }
+
+  has_ash or to - from >= telling_run
+}
+
+// Whether a piece is from the surface, or ties to one of the pieces that `links` names.
+pub fn joins(pieces: [Placed], links: [Int], placed: Placed) -> Bool {
+  placed.piece.is_from_surface() or links.any(link => ties(pieces[link], placed))
+}
+
+// Gives the places of the pieces that are tied to the surface, each after the one that it ties to.
+pub fn find_links(pieces: [Placed]) -> List<Int> {
+  claim every link in result { 0 <= link < pieces.size }
+  claim every n, link in result { joins(pieces, result[..n], pieces[link]) }
+  claim every i, placed in pieces { result.has(i) or not joins(pieces, result, placed) }
+
+  var links = List<Int>()
+  while next_link(pieces, links) is some(link) { links.push(link) }
+  links
+}
+
+fn next_link(pieces: [Placed], links: [Int]) -> Int? {
+  for i, placed in pieces {
+    if not links.has(i) and joins(pieces, links, placed) { return i }
+  }
+
+  none
+}
+
+// The sled's column, once the bridge reaches it.
+pub fn sled_column(pieces: [Placed]) -> Int? {
+  for link in find_links(pieces) {
+    placed = pieces[link]
+    if placed.piece.stripes.find_where(stripe => stripe.has_sled) is some(at) {
+      return placed.start + at
+    }
+  }
+
+  none
+}
+
+pub data Bridge {
+  // Whether each piece on the bench is part of the bridge.
+  is_tied: List<Bool>,
+  // How many years it spans.
+  length: Int,
+  sled_column: Int?,
+}
+
+pub fn Bridge.of(pieces: [Placed]) -> Bridge {
+  links = find_links(pieces)
+  Bridge {
+    is_tied: List.filled_by(pieces.size, i => links.has(i)),
+    length: links.map(link => pieces[link].end()).max() else 0,
+    sled_column: sled_column(pieces),
+  }
+}
+
+// The stripe that the bridge has in a column, not counting one core's own.
+pub fn Bridge.stripe_at(self, pieces: [Placed], column: Int, without_core: Int? = none) -> Stripe? {
+  for i, placed in pieces {
+    if @is_tied[i] and placed.core != without_core and placed.covers(column) {
+      return placed.stripe_in(column)
+    }
+  }
+
+  none
+}
+
+pub data Comparison { column: Int, is_match: Bool }
+
+// A core's match score is a comparison for each of its stripes that lies beside the bridge.
+pub fn Bridge.compare(self, pieces: [Placed], core: Int) -> List<Comparison> {
+  var comparisons = List<Comparison>()
+  for placed in pieces {
+    if placed.core != core { continue }
+    for column in placed.start..placed.end() {
+      other = @stripe_at(pieces, column, without_core: core) else continue
+      comparisons.push(Comparison { column, is_match: placed.stripe_in(column).matches(other) })
+    }
+  }
+
+  comparisons
+}
