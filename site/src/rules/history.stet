@@ -31,7 +31,7 @@ pub proof fn stripes_match_when_their_years_do(
 
 // Whether the years that end at two ages could be taken for each other: both have the same ash, or
 // both end the same run of snowfalls.
-pub fn could_be_confused(years: [Year], newer: Int, older: Int) -> Bool {
+fn could_be_confused(years: [Year], newer: Int, older: Int) -> Bool {
   require 0 <= newer < older < years.size
 
   if years[newer].ash is not none and years[newer].ash == years[older].ash { return true }
@@ -48,6 +48,26 @@ pub type History { pub readonly years: List<Year> }
   claim every older in 0..@years.size {
     every newer in 0..older { not could_be_confused(@years, newer, older) }
   }
+
+pub proof fn a_run_comes_once(history: History, a: Int, b: Int) {
+  require 0 <= a <= history.years.size - telling_run and 0 <= b <= history.years.size - telling_run
+  require every i in 0..telling_run { history.years[a + i] == history.years[b + i] }
+  claim a == b
+
+  if a != b {
+    prove could_be_confused(history.years, min(a, b) + telling_run - 1, max(a, b) + telling_run - 1)
+  }
+}
+
+pub proof fn an_ash_falls_once(history: History, a: Int, b: Int) {
+  require 0 <= a < history.years.size and 0 <= b < history.years.size
+  require history.years[a] == history.years[b]
+  claim history.years[a].ash is none or a == b
+
+  if a != b {
+    prove not could_be_confused(history.years, min(a, b), max(a, b))
+  }
+}
 
 pub fn History.new() -> History { History { years: [] } }
 

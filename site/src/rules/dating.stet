@@ -1,0 +1,87 @@
+// Where a piece of ice really belongs, and the proof that a bridge can't put it anywhere else.
+import ./bench { Placed }
+import ./bridge { find_links, sled_column, ties }
+import ./core { Piece }
+import ./history
+import ./stripe { Stripe, telling_run }
+import ./summers { Side }
+import ./valley { Valley }
+
+spec fn could_be_from(valley: Valley, stripe: Stripe, age: Int) -> Bool {
+  0 <= age < valley.history.years.size
+    and valley.history.years[age].could_leave(stripe)
+    and (not stripe.has_sled or age == valley.sled_age)
+}
+
+// Whether a piece's stripes are from the run of years that begins at this age.
+pub spec fn belongs_at(valley: Valley, piece: Piece, age: Int) -> Bool {
+  (not piece.is_from_surface() or age == 0)
+    and every i, stripe in piece.stripes { could_be_from(valley, stripe, age + i) }
+}
+
+// The true age of a piece's top stripe.
+pub fn true_age(valley: Valley, side: Side, piece: Piece) -> Int {
+  proved require every stripe in piece.stripes { valley.glacier(side).stripes().has(stripe) }
+  claim belongs_at(valley, piece, result)
+
+  layers = valley.glacier(side).layers
+  top = layers.first_where(layer => layer.stripe == piece.stripes[0])
+    else panic("it isn't this glacier's ice")
+  prove every i in 0..piece.size() {
+    any layer in layers {
+      layer.stripe == piece.stripes[i] and layer.age == top.age + i
+    }
+  }
+
+  top.age
+}
+
+// A piece that ties to a well-placed one is well placed too, or history would have repeated itself.
+proof fn a_tie_never_lies(valley: Valley, known: Placed, placed: Placed, age: Int) {
+  require belongs_at(valley, known.piece, known.start) and belongs_at(valley, placed.piece, age)
+  require ties(known, placed)
+  claim placed.start == age
+
+  years = valley.history.years
+  from = max(known.start, placed.start)
+  to = min(known.end(), placed.end())
+  error = age - placed.start
+  prove every column in from..to {
+    0 <= column < years.size
+      and 0 <= column + error < years.size
+      and years[column] == years[column + error]
+      and years[column].ash == known.stripe_in(column).ash
+  } by {
+    prove could_be_from(valley, known.stripe_in(column), column)
+    prove could_be_from(valley, placed.stripe_in(column), column + error)
+    prove known.stripe_in(column).matches(placed.stripe_in(column))
+  }
+
+  if to - from >= telling_run {
+    history.a_run_comes_once(valley.history, to - telling_run, to - telling_run + error)
+  } else {
+    prove every column in from..to { years[column].ash is none or error == 0 } by {
+      history.an_ash_falls_once(valley.history, column, column + error)
+    }
+  }
+}
+
+// Every piece of a bridge lies at its true age, and so does the sled if the bridge reaches it.
+pub proof fn a_bridge_never_lies(valley: Valley, pieces: [Placed], ages: [Int]) {
+  require ages.size == pieces.size
+  require every i, placed in pieces { belongs_at(valley, placed.piece, ages[i]) }
+  require every placed in pieces { placed.start == 0 or not placed.piece.is_from_surface() }
+  claim every link in find_links(pieces) { pieces[link].start == ages[link] }
+  claim sled_column(pieces) is none or sled_column(pieces) == valley.sled_age
+
+  links = find_links(pieces)
+  prove every n in 0..links.size { pieces[links[n]].start == ages[links[n]] } by {
+    prove every m in 0..n {
+      if ties(pieces[links[m]], pieces[links[n]]) { pieces[links[n]].start == ages[links[n]] }
+    } by {
+      if ties(pieces[links[m]], pieces[links[n]]) {
+        a_tie_never_lies(valley, pieces[links[m]], pieces[links[n]], ages[links[n]])
+      }
+    }
+  }
+}
