@@ -47,7 +47,7 @@ fn next_link(pieces: [Placed], links: [Int]) -> Int? {
 }
 
 // The sled's column, once the bridge reaches it.
-pub fn sled_column(pieces: [Placed]) -> Int? {
+pub fn find_sled(pieces: [Placed]) -> Int? {
   for link in find_links(pieces) {
     placed = pieces[link]
     if placed.piece.stripes.find_where(stripe => stripe.has_sled) is some(at) {
@@ -71,7 +71,7 @@ pub fn Bridge.of(pieces: [Placed]) -> Bridge {
   Bridge {
     is_tied: List.filled_by(pieces.size, i => links.has(i)),
     length: links.map(link => pieces[link].end()).max() else 0,
-    sled_column: sled_column(pieces),
+    sled_column: find_sled(pieces),
   }
 }
 

@@ -1,6 +1,6 @@
 // Where a piece of ice really belongs, and the proof that a bridge can't put it anywhere else.
 import ./bench { Placed }
-import ./bridge { find_links, sled_column, ties }
+import ./bridge { find_links, find_sled, ties }
 import ./core { Piece }
 import ./history
 import ./stripe { Stripe, telling_run }
@@ -72,7 +72,7 @@ pub proof fn a_bridge_never_lies(valley: Valley, pieces: [Placed], ages: [Int]) 
   require every i, placed in pieces { belongs_at(valley, placed.piece, ages[i]) }
   require every placed in pieces { placed.start == 0 or not placed.piece.is_from_surface() }
   claim every link in find_links(pieces) { pieces[link].start == ages[link] }
-  claim sled_column(pieces) is none or sled_column(pieces) == valley.sled_age
+  claim find_sled(pieces) is none or find_sled(pieces) == valley.sled_age
 
   links = find_links(pieces)
   prove every n in 0..links.size { pieces[links[n]].start == ages[links[n]] } by {

@@ -38,8 +38,6 @@ pub spec fn Glacier.records(self, years: [Year], sled_age: Int) -> Bool {
   }
 }
 
-pub fn Glacier.depth(self) -> Int { @layers.last()?.stripe.bottom() else 0 }
-
 // All that a drill could bring up.
 pub fn Glacier.stripes(self) -> List<Stripe> { @layers.map(layer => layer.stripe) }
 

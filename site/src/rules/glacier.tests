@@ -17,5 +17,4 @@ test "melted years leave nothing but a crust, and a thaw leaves a crust too" {
   expect stripes.map(stripe => stripe.ash) == [none, none, some(:soot)]
   expect stripes.map(stripe => stripe.has_sled) == [false, true, false]
   expect stripes.map(stripe => stripe.top) == [0, stripes[0].bottom(), stripes[1].bottom()]
-  expect glacier.depth() == stripes.sum(stripe => stripe.thickness)
 }

@@ -1,7 +1,7 @@
 // How hard an expedition is. `years` is how far back the ice goes, and `spare_cores` is how many
 // cores may be wasted.
 pub table Level | title: Str     | years: Size | spare_cores: Size {
-  novice        | "First season" | 28          | 4
-  skilled       | "Old hand"     | 42          | 4
-  expert        | "Deep ice"     | 56          | 4
+  novice        | "First season" | 34          | 4
+  skilled       | "Old hand"     | 46          | 4
+  expert        | "Deep ice"     | 58          | 4
 }

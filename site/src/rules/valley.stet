@@ -1,9 +1,11 @@
 // The hidden truth of one puzzle: two glaciers, the weather that made them, and the sled's age.
 import random
+import ./core { Spot }
 import ./glacier { Glacier }
 import ./history { History }
 import ./level { Level }
 import ./summers { Side }
+import ./survey { Survey }
 
 pub type ValleyNumber = Int where 1 <= it <= 9999, "Pick a number from 1 to 9999."
 
@@ -23,6 +25,14 @@ pub type Valley {
 
 pub fn Valley.glacier(self, side: Side) -> read Glacier {
   if side == :west { @west } else { @east }
+}
+
+pub fn Valley.survey(self, side: Side) -> Survey { Survey.of(side, @glacier(side).stripes()) }
+
+// An expedition begins with two cores: one from the surface, and the one that struck the sled.
+pub fn Valley.opening_spots(self) -> List<Spot> {
+  at_sled = @survey(@sled_side).sled_spot() else panic("the sled is missing")
+  [Spot { side: @sled_side.other(), top: 0 }, at_sled]
 }
 
 // The same level and number always give the same valley, so a friend can try it too.
