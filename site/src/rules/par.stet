@@ -31,7 +31,7 @@ pub fn plan(valley: Valley) -> List<Spot> {
 
     best = candidates
         .filter(it => it.pieces.any(placed => placed.covers(bridge.length - 1)))
-        .max_by(it => progress(Bridge.of(pieces + it.pieces)))
+        .max_by(it => progress(Bridge.of(copy pieces + it.pieces)))
       else panic("no core reaches the bridge's end")
     pieces.extend(best.pieces)
     chosen.push(best.spot)

@@ -1,0 +1,120 @@
+// One game, from the first core to the answer. The valley is private, so until the answer is in,
+// the rest of the page can only see the bench and the radar survey.
+import ./bench { Bench }
+import ./bridge { Bridge, find_links, find_sled }
+import ./core { Spot }
+import ./dating { a_bridge_never_lies, belongs_at, true_age }
+import ./level { Level }
+import ./par
+import ./summers { Side }
+import ./survey { Survey }
+import ./valley { Valley, ValleyNumber }
+
+// The places of the two opening cores on the bench.
+pub const surface_core = 0
+pub const sled_core = 1
+const opening_cores = 2
+
+pub type CalendarYear = Int where 1000 <= it <= 9999, "Write a year with four digits."
+
+pub type Refusal = is_over | no_cores_left | already_drilled | out_of_reach
+
+pub type Expedition {
+  pub readonly level: Level,
+  pub readonly number: ValleyNumber,
+  // The calendar year of the snow at the surface.
+  pub readonly this_year: CalendarYear,
+  pub readonly par: Size,
+  pub readonly bench: Bench,
+  pub readonly answer: CalendarYear?,
+  valley: Valley,
+  true_starts: List<Int>,
+}
+  claim @true_starts.size == @bench.ice().size
+  claim every i, piece in @bench.ice() { belongs_at(@valley, piece, @true_starts[i]) }
+
+pub fn Expedition.new(level: Level, number: ValleyNumber, this_year: CalendarYear) -> Expedition {
+  valley = Valley(level, number)
+  spots = valley.opening_spots()
+  var expedition = Expedition {
+    level,
+    number,
+    this_year,
+    par: par.plan(valley).size,
+    bench: Bench(level.years),
+    answer: none,
+    valley,
+    true_starts: [],
+  }
+
+  // The sled's core waits at the far end of the bench, which gives nothing away.
+  for spot in spots { expedition.bring_up(spot, level.years) }
+  expedition
+}
+
+fn Expedition.bring_up(edit self, spot: Spot, column: Int) {
+  pieces = core.cut(@valley.glacier(spot.side).stripes(), spot)
+  var ages = List<Int>()
+  for piece in pieces { ages.push(true_age(@valley, spot.side, piece)) }
+  @bench.lay(spot, pieces, column)
+  @true_starts.extend(ages)
+}
+
+pub fn Expedition.survey(self, side: Side) -> Survey { @valley.survey(side) }
+pub fn Expedition.bridge(self) -> Bridge { Bridge.of(@bench.pieces) }
+pub fn Expedition.is_over(self) -> Bool { @answer is not none }
+pub fn Expedition.year_of(self, column: Int) -> Int { @this_year - column }
+
+pub fn Expedition.core_limit(self) -> Int { @par + @level.spare_cores }
+pub fn Expedition.cores_drilled(self) -> Int { @bench.spots.size - opening_cores }
+pub fn Expedition.cores_left(self) -> Int { @core_limit() - @cores_drilled() }
+
+// Why a core can't be taken at this spot, or none if it can.
+pub fn Expedition.refusal_at(self, spot: Spot) -> Refusal? {
+  if @is_over() { return :is_over }
+  if @cores_left() <= 0 { return :no_cores_left }
+  if @bench.spots.has(spot) { return :already_drilled }
+  if not @survey(spot.side).spots().has(spot) { return :out_of_reach }
+  none
+}
+
+// The new core is laid just past the bridge's end, and not where it belongs.
+pub fn Expedition.drill(edit self, spot: Spot) -> Bool {
+  claim result == (old @refusal_at(spot) is none)
+  claim if result { @bench.spots == old @bench.spots + [spot] } else { identical(self, old self) }
+
+  if @refusal_at(spot) is not none { return false }
+  @bring_up(spot, @bridge().length)
+  true
+}
+
+pub fn Expedition.arrange(edit self, starts: [Int]) -> Bool {
+  claim if old @is_over() { identical(self, old self) }
+
+  not @is_over() and @bench.arrange(starts)
+}
+
+// There's only one try.
+pub fn Expedition.name_year(edit self, year: CalendarYear) {
+  claim @answer == (old @answer else year)
+
+  if not @is_over() { @answer = year }
+}
+
+pub data Truth { valley: Valley, starts: List<Int>, sled_year: Int }
+
+pub fn Expedition.truth(self) -> Truth? {
+  claim (result is none) == (@answer is none)
+
+  if not @is_over() { return none }
+  Truth { valley: @valley, starts: @true_starts, sled_year: @year_of(@valley.sled_age) }
+}
+
+// Whatever has been drilled and however it's laid out, the player is never shown a false date.
+pub proof fn the_bridge_shows_true_years(expedition: Expedition) {
+  spec pieces = expedition.bench.pieces
+  claim every link in find_links(pieces) { pieces[link].start == expedition.true_starts[link] }
+  claim find_sled(pieces) is none or find_sled(pieces) == expedition.valley.sled_age
+
+  a_bridge_never_lies(expedition.valley, pieces, expedition.true_starts)
+}
