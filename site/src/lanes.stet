@@ -1,0 +1,27 @@
+// Where things go on the bench, in CSS pixels. The canvas and the controls above it both use this.
+import ./rules/bench { Bench }
+
+pub const ruler_height = 26.0
+pub const chart_height = 84.0
+pub const lane_height = 50.0
+pub const tube_height = 28.0
+
+// Below this, stripes are too thin to tell apart, and the bench scrolls sideways.
+pub const narrowest_column = 15
+
+const first_lane = ruler_height + chart_height + 20.0
+const fewest_lanes = 6
+
+// Each core has a lane, and deeper ones are lower down, so that a bridge looks like a staircase.
+pub fn lane_of(bench: Bench, core: Int) -> Int {
+  var lane = 0
+  for other, spot in bench.spots {
+    if (spot.top, other) < (bench.spots[core].top, core) { lane += 1 }
+  }
+
+  lane
+}
+
+pub fn top_of(bench: Bench, core: Int) -> F64 { first_lane + F64(lane_of(bench, core)) * lane_height }
+
+pub fn height(bench: Bench) -> F64 { first_lane + F64(max(fewest_lanes, bench.spots.size)) * lane_height }
