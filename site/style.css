@@ -16,7 +16,7 @@
   --faint: #9db4cc;
 }
 
-body { background: var(--night); }
+html, body { background: var(--night); }
 
 main {
   display: grid;

@@ -1,8 +1,10 @@
-import test_tabs { css, open_tab }
+import test_tabs { css }
+import ./play { open_game }
 
 with test_tabs
 
-test "the bench opens with the surface core's first five years as its bridge" {
-  tab = open_tab("/")
-  expect tab.name_of(css("#bench")) == "The bench, with a bridge of 5 years"
+test "the page fits a phone" {
+  tab = open_game()
+  tab.resize(390, 800)
+  expect not tab.overflows_horizontally(css("html"))
 }

@@ -13,15 +13,15 @@ const first_lane = ruler_height + chart_height + 20.0
 const fewest_lanes = 6
 
 // Each core has a lane, and deeper ones are lower down, so that a bridge looks like a staircase.
-pub fn lane_of(bench: Bench, core: Int) -> Int {
-  var lane = 0
-  for other, spot in bench.spots {
-    if (spot.top, other) < (bench.spots[core].top, core) { lane += 1 }
-  }
-
-  lane
+pub fn order(bench: Bench) -> List<Int> {
+  List.filled_by(bench.spots.size, core => core).sorted_by(core => bench.spots[core].top)
 }
 
-pub fn top_of(bench: Bench, core: Int) -> F64 { first_lane + F64(lane_of(bench, core)) * lane_height }
+pub fn top_of(bench: Bench, core: Int) -> F64 {
+  lane = order(bench).find(core) else panic("there's no such core")
+  first_lane + F64(lane) * lane_height
+}
 
-pub fn height(bench: Bench) -> F64 { first_lane + F64(max(fewest_lanes, bench.spots.size)) * lane_height }
+pub fn height(bench: Bench) -> F64 {
+  first_lane + F64(max(fewest_lanes, bench.spots.size)) * lane_height
+}

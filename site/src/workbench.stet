@@ -1,13 +1,17 @@
-// The bench's canvas.
+// The bench: a canvas, with each core's controls laid over it.
 import browser
 import ./game
+import ./lane { Lane }
 import ./lanes
 import ./paint/bench_picture { Picture }
+import ./paint/motion { Motion }
 import ./paint/pen
 
 pub view Workbench() {
   var width = 0.0
+  var motion = Motion {}
   live bench = game.current.bench
+  live cores_from_top = lanes.order(@bench)
   live picture = Picture {
     bench: @bench,
     bridge: game.bridge,
@@ -16,13 +20,24 @@ pub view Workbench() {
     width: @width,
   }
 
+  // This paints whenever the picture changes, and then on each frame until it has come to rest.
   task paint {
     run while @width > 0.0
     restart on @picture
 
     await next_draw()
     canvas = document.element("canvas#bench")
-    @picture.draw(pen.prepare(canvas, @width, lanes.height(@bench)) else return)
+    goal = Motion.at_rest(@bench, game.bridge.length)
+    var seconds = 1.0 / 60.0, last_frame: F64? = none
+    loop {
+      if pen.prefers_stillness() { @motion = goal } else { @motion.approach(goal, seconds) }
+      @picture.draw(pen.prepare(canvas, @width, lanes.height(@bench)) else return, @motion)
+      if @motion == goal { return }
+
+      now = await Window.next_frame()
+      if last_frame is some(last) { seconds = (now - last) / 1000.0 }
+      last_frame = now
+    }
   }
 
   fn follow_width(canvas: HTMLCanvasElement) {
@@ -41,6 +56,7 @@ pub view Workbench() {
         aria-label="The bench, with a bridge of {game.bridge.length.with_noun("year", "years")}"
         on.mount={follow_width(element)}
       ></canvas>
+      for core in @cores_from_top { <Lane bench={@bench} core={core}/> }
     </div>
   </div>
 }

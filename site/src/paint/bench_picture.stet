@@ -2,9 +2,11 @@
 import browser
 import ../lanes { chart_height, ruler_height, tube_height }
 import ../rules/bench { Bench }
-import ../rules/bridge { Bridge }
+import ../rules/bridge { Bridge, Comparison }
+import ../rules/core { Piece }
 import ./colors
 import ./ice
+import ./motion { Motion }
 import ./pen { Box, Pen, dot, fill_box, label, line, polygon }
 
 const chart_bottom = ruler_height + chart_height
@@ -15,18 +17,73 @@ fn Picture.column_width(self) -> F64 { @width / F64(@bench.columns) }
 fn Picture.left_of(self, column: Int) -> F64 { F64(column) * @column_width() }
 fn Picture.middle_of(self, column: Int) -> F64 { @left_of(column) + @column_width() / 2.0 }
 
-pub fn Picture.draw(self, pen: Pen) {
+pub fn Picture.draw(self, pen: Pen, motion: Motion) {
   @draw_ruler(pen)
-  @draw_bridge_chart(pen)
-  @draw_selected_line(pen)
+  @draw_comparisons(pen)
+  @draw_bridge_chart(pen, motion.bridge_length)
   for i, placed in @bench.pieces {
-    box = Box {
-      x: @left_of(placed.start),
-      y: lanes.top_of(@bench, placed.core),
-      width: F64(placed.piece.size()) * @column_width(),
-      height: tube_height,
+    box = @box_of(i, motion)
+    if i > 0 and @bench.pieces[i - 1].core == placed.core {
+      @draw_gap(pen, @box_of(i - 1, motion), box)
     }
-    ice.draw_piece(pen, placed.piece, box, @bridge.is_tied[i])
+  }
+
+  for i, placed in @bench.pieces {
+    box = @box_of(i, motion)
+    if placed.core == @selected { @draw_snowfall_line(pen, placed.piece, box.x) }
+    ice.draw_piece(
+      pen,
+      placed.piece,
+      box,
+      @bridge.is_tied[i],
+      is_selected: placed.core == @selected,
+    )
+  }
+}
+
+fn Picture.box_of(self, piece: Int, motion: Motion) -> Box {
+  Box {
+    x: motion.places[piece].column * @column_width(),
+    y: motion.places[piece].y,
+    width: F64(@bench.pieces[piece].piece.size()) * @column_width(),
+    height: tube_height,
+  }
+}
+
+// A dashed outline stands for the years that melted away.
+fn Picture.draw_gap(self, pen: Pen, upper: Box, lower: Box) {
+  width = lower.x - upper.right()
+  if width < 4.0 { return }
+  gap = Box { x: upper.right(), y: upper.y + 4.0, width, height: upper.height - 8.0 }
+  fill_box(pen, gap, "{colors.crust}18")
+  pen.set_line_dash([2.0, 4.0])
+  for y in [gap.y, gap.bottom()] { line(pen, [(gap.x, y), (gap.right(), y)], colors.crust, 1.0) }
+  pen.set_line_dash(List<F64>())
+}
+
+// A beam of color joins each stripe of the selected core to the bar that it's compared with.
+fn Picture.draw_comparisons(self, pen: Pen) {
+  bottom = lanes.top_of(@bench, @selected)
+  for Comparison { column, is_match } in @bridge.compare(@bench.pieces, @selected) {
+    color = if is_match { colors.bridge } else { colors.clash }
+    beam = Box {
+      x: @left_of(column) + 1.0,
+      y: ruler_height,
+      width: @column_width() - 2.0,
+      height: bottom - ruler_height,
+    }
+
+    fill_box(pen, beam, "{color}22")
+    draw_mark(pen, beam.middle_x(), chart_bottom + 10.0, is_match)
+  }
+}
+
+fn draw_mark(pen: Pen, x: F64, y: F64, is_match: Bool) {
+  if is_match {
+    line(pen, [(x - 3.5, y), (x - 1.0, y + 3.0), (x + 3.5, y - 3.0)], colors.bridge, 2.0)
+  } else {
+    line(pen, [(x - 3.0, y - 3.0), (x + 3.0, y + 3.0)], colors.clash, 2.0)
+    line(pen, [(x - 3.0, y + 3.0), (x + 3.0, y - 3.0)], colors.clash, 2.0)
   }
 }
 
@@ -40,7 +97,12 @@ fn Picture.draw_ruler(self, pen: Pen) {
     color = if column < @bridge.length { colors.bridge } else { colors.faint_text }
     x = strip.middle_x()
     is_labeled = column == 0 or (year % 5 == 0 and 2 < column < @bench.columns - 1)
-    line(pen, [(x, ruler_height - if is_labeled { 8.0 } else { 3.0 }), (x, ruler_height)], color, 1.0)
+    line(
+      pen,
+      [(x, ruler_height - if is_labeled { 8.0 } else { 3.0 }), (x, ruler_height)],
+      color,
+      1.0,
+    )
     if is_labeled { label(pen, "{year}", max(x, 16.0), 9.0, color) }
   }
 
@@ -51,13 +113,21 @@ fn Picture.draw_ruler(self, pen: Pen) {
 fn chart_y(share: F64) -> F64 { chart_bottom - share * (chart_height - 20.0) }
 
 // A bar for each year of the bridge, with a little volcano over those that have ash.
-fn Picture.draw_bridge_chart(self, pen: Pen) {
+fn Picture.draw_bridge_chart(self, pen: Pen, grown_length: F64) {
   for column in 0..@bridge.length {
     stripe = @bridge.stripe_at(@bench.pieces, column) else continue
-    top = chart_y(ice.share(stripe))
-    bar = Box { x: @left_of(column) + 1.5, y: top, width: @column_width() - 3.0, height: chart_bottom - top }
+    top = chart_y(ice.share(stripe) * (grown_length - F64(column)).clamp(0.0, 1.0))
+    bar = Box {
+      x: @left_of(column) + 1.5,
+      y: top,
+      width: @column_width() - 3.0,
+      height: chart_bottom - top,
+    }
+
     fill_box(pen, bar, "#2c7f75")
-    if stripe.ash is some(ash) { draw_volcano(pen, bar.middle_x(), top - 5.0, colors.of_ash(ash)) }
+    if stripe.ash is some(ash) {
+      draw_volcano(pen, bar.middle_x(), top - 5.0, colors.of_ash(ash))
+    }
   }
 }
 
@@ -67,15 +137,13 @@ fn draw_volcano(pen: Pen, x: F64, y: F64, color: Str) {
   line(pen, outline, "#ffffffaa", 1.0)
 }
 
-// The selected core's snowfalls, as a line to fit over the bars.
-fn Picture.draw_selected_line(self, pen: Pen) {
-  for placed in @bench.pieces {
-    if placed.core != @selected { continue }
-    points = List.filled_by(placed.piece.size(), i => (@middle_of(placed.start + i), chart_y(ice.share(placed.piece.stripes[i]))))
-    line(pen, points, colors.snow, 1.5)
-    for i, (x, y) in points {
-      dot(pen, x, y, 2.5, colors.snow)
-      if placed.piece.stripes[i].ash is some(ash) { draw_volcano(pen, x, y - 5.0, colors.of_ash(ash)) }
-    }
+// A piece's snowfalls, as a line to fit over the bars.
+fn Picture.draw_snowfall_line(self, pen: Pen, piece: Piece, left: F64) {
+  points =
+    List.filled_by(piece.size(), i => (left + @middle_of(i), chart_y(ice.share(piece.stripes[i]))))
+  line(pen, points, colors.snow, 1.5)
+  for i, (x, y) in points {
+    dot(pen, x, y, 2.5, colors.snow)
+    if piece.stripes[i].ash is some(ash) { draw_volcano(pen, x, y - 5.0, colors.of_ash(ash)) }
   }
 }

@@ -8,7 +8,8 @@ import ./pen { Box, Pen, dot, fade, fill_box, line, stroke, trace_rounded }
 // A stripe's thickness, from 0 to 1.
 pub fn share(stripe: Stripe) -> F64 { F64(stripe.thickness) / 15.0 }
 
-pub fn draw_piece(pen: Pen, piece: Piece, box: Box, is_tied: Bool) {
+pub fn draw_piece(pen: Pen, piece: Piece, box: Box, is_tied: Bool, is_selected: Bool = false) {
+  if is_selected { draw_glow(pen, box) }
   cell_width = box.width / F64(piece.size())
   pen.save()
   trace_rounded(pen, box, 5.0)
@@ -19,17 +20,31 @@ pub fn draw_piece(pen: Pen, piece: Piece, box: Box, is_tied: Bool) {
   }
 
   // Light on top and shade below make it look round.
-  pen.fill_style = fade(pen, box.y, box.bottom(), ["#ffffff10", "#ffffff38", "#ffffff00", "#04162a18", "#04162a70"])
+  pen.fill_style = fade(pen, box.y, box.bottom(), [
+    "#ffffff10", "#ffffff38", "#ffffff00", "#04162a18", "#04162a70",
+  ])
   pen.fill_rect(box.x, box.y, box.width, box.height)
   pen.restore()
 
   trace_rounded(pen, box, 5.0)
   if is_tied { stroke(pen, colors.bridge, 2.0) } else { stroke(pen, "#7fa6c866", 1.0) }
   for i, stripe in piece.stripes {
-    if stripe.has_sled { draw_sled(pen, box.x + (F64(i) + 0.5) * cell_width, box.middle_y(), 1.0) }
+    if stripe.has_sled {
+      draw_sled(pen, box.x + (F64(i) + 0.5) * cell_width, box.middle_y(), 1.0)
+    }
   }
 
   if piece.stripes[0].is_under_crust { draw_crust(pen, box.x, box.y, box.bottom()) }
+}
+
+fn draw_glow(pen: Pen, box: Box) {
+  pen.save()
+  pen.shadow_color = "#bfe3ff"
+  pen.shadow_blur = 14
+  trace_rounded(pen, box, 5.0)
+  pen.fill_style = colors.old_ice
+  pen.fill()
+  pen.restore()
 }
 
 // Every year gets the same room, and a deeper snowfall fills more of it.
@@ -45,7 +60,10 @@ fn draw_stripe(pen: Pen, stripe: Stripe, cell: Box) {
 }
 
 fn draw_crust(pen: Pen, x: F64, top: F64, bottom: F64) {
-  zigzag = List.filled_by(7, i => (x + if i % 2 == 0 { -1.5 } else { 1.5 }, top + (bottom - top) * F64(i) / 6.0))
+  zigzag = List.filled_by(
+    7,
+    i => (x + if i % 2 == 0 { -1.5 } else { 1.5 }, top + (bottom - top) * F64(i) / 6.0),
+  )
   line(pen, zigzag, "#0a1626", 5.0)
   line(pen, zigzag, colors.crust, 2.5)
 }

@@ -24,6 +24,8 @@ pub fn prepare(canvas: HTMLCanvasElement, width: F64, height: F64) -> Pen? {
   pen
 }
 
+pub fn prefers_stillness() -> Bool { Window.matches_media("(prefers-reduced-motion: reduce)") }
+
 pub fn fill_box(pen: Pen, box: Box, color: Str) {
   pen.fill_style = color
   pen.fill_rect(box.x, box.y, box.width, box.height)
@@ -65,7 +67,15 @@ pub fn dot(pen: Pen, x: F64, y: F64, radius: F64, color: Str) {
   pen.fill()
 }
 
-pub fn label(pen: Pen, text: Str, x: F64, y: F64, color: Str, align: CanvasTextAlign = :center, size: Int = 11) {
+pub fn label(
+  pen: Pen,
+  text: Str,
+  x: F64,
+  y: F64,
+  color: Str,
+  align: CanvasTextAlign = :center,
+  size: Int = 11,
+) {
   pen.font = "600 {size}px system-ui, sans-serif"
   pen.text_align = align
   pen.text_baseline = :middle
@@ -76,6 +86,9 @@ pub fn label(pen: Pen, text: Str, x: F64, y: F64, color: Str, align: CanvasTextA
 // Evenly spaced colors, from one height down to another.
 pub fn fade(pen: Pen, top: F64, bottom: F64, colors: [Str]) -> CanvasGradient {
   gradient = pen.create_linear_gradient(0, top, 0, bottom)
-  for i, color in colors { gradient.add_color_stop(F64(i) / F64(colors.size - 1), color) }
+  for i, color in colors {
+    gradient.add_color_stop(F64(i) / F64(colors.size - 1), color)
+  }
+
   gradient
 }

@@ -1,6 +1,6 @@
 // Matching cores, and the bridge of matches that leads down from the surface. Everything here is
 // worked out from the pieces on the bench, which carry no dates.
-import ./bench { Placed }
+import ./bench { Bench, Part, Placed }
 import ./stripe { Stripe, telling_run }
 
 // Two pieces tie if they match wherever they overlap, and that's four stripes or includes ash.
@@ -100,4 +100,12 @@ pub fn Bridge.compare(self, pieces: [Placed], core: Int) -> List<Comparison> {
   }
 
   comparisons
+}
+
+// The part of a core that should make way for the gap above a piece, so that no tie is broken.
+pub fn Bridge.loose_part(self, bench: Bench, piece: Int) -> Part {
+  core = bench.pieces[piece].core
+  is_upper_tied = @is_tied[bench.top_piece(core)..piece].has(true)
+  is_lower_tied = @is_tied[piece..bench.bottom_piece(core) + 1].has(true)
+  if is_lower_tied and not is_upper_tied { :upper } else { :lower }
 }

@@ -1,0 +1,65 @@
+.lane { position: absolute; left: 0; right: 0; transition: top 0.25s; }
+
+.handle {
+  position: absolute;
+  top: -5px;
+  bottom: -3px;
+  cursor: grab;
+  touch-action: none;
+  border-radius: 7px;
+}
+.handle:active { cursor: grabbing; }
+.handle[aria-readonly="true"] { cursor: pointer; touch-action: auto; }
+.handle:focus-visible { outline: 2px solid #fff8; outline-offset: 2px; }
+
+.caption {
+  position: absolute;
+  top: -1px;
+  display: grid;
+  margin: 0;
+  padding: 0 10px;
+  color: var(--faint);
+  font-size: 12px;
+  line-height: 15px;
+  white-space: nowrap;
+  user-select: none;
+  transition: left 0.15s ease-out;
+}
+.caption.before { translate: -100%; text-align: right; }
+.selected .caption b { color: #fff; }
+.score.good { color: var(--bridge); }
+.score.bad { color: var(--clash); }
+
+.gap {
+  position: absolute;
+  top: 100%;
+  z-index: 1;
+  display: flex;
+  align-items: center;
+  translate: -50% 1px;
+  border: 1px solid #ffc85755;
+  border-radius: 9px;
+  background: var(--night);
+  color: var(--crust);
+  font-size: 12px;
+  line-height: 16px;
+  user-select: none;
+}
+.selected .gap, .gap:hover { border-color: var(--crust); }
+
+.gap button {
+  position: relative;
+  width: 24px;
+  min-width: 0;
+  height: 16px;
+  min-height: 0;
+  padding: 0;
+  border-radius: 8px;
+  color: inherit;
+  font: 600 15px/16px var(--font-sans);
+  text-align: center;
+  touch-action: manipulation;
+}
+.gap button::after { content: ""; position: absolute; inset: -7px -3px; }
+.gap button:hover { background: #ffc85733; }
+.gap button[aria-disabled="true"] { opacity: 0.35; background: none; cursor: default; }

@@ -1,0 +1,143 @@
+// One core's controls, which lie over its picture: a handle to slide it by, and its gaps.
+import ./game
+import ./lanes
+import ./rules/bench { Bench }
+import ./words
+
+// Where a drag began.
+data Grip { pointer: Int, x: F64, column: Int, column_width: F64 }
+
+fn percent(bench: Bench, columns: Int) -> F64 { 100.0 * F64(columns) / F64(bench.columns) }
+
+pub view Lane(bench: Bench, core: Int) {
+  live start = bench.start_of(core)
+  live end = bench.end_of(core)
+  live is_labeled_before = @start > bench.columns - @end
+  live score = game.bridge.compare(bench.pieces, core)
+
+  <div
+    class="lane"
+    role="group"
+    aria-label="{words.core_name(core)}, {words.place(bench.spots[core])}"
+    class.selected={core == game.selected}
+    style.top="{lanes.top_of(bench, core)}px"
+    style.height="{lanes.tube_height}px"
+  >
+    <p
+      class="caption"
+      class.before={@is_labeled_before}
+      style.left="{percent(bench, if @is_labeled_before { @start } else { @end })}%"
+    >
+      <span><b>{words.core_name(core)}</b>" {words.place(bench.spots[core])}"</span>
+      <span
+        class="score"
+        class.good={@score.any(it => it.is_match)}
+        class.bad={@score.any(it => not it.is_match)}
+      >
+        if @score.is_empty() and bench.is_pinned(core) {
+          "fixed at the surface"
+        } else {
+          {words.score(@score)}
+        }
+      </span>
+    </p>
+    <Handle bench={bench} core={core}/>
+    for piece in bench.top_piece(core) + 1..=bench.bottom_piece(core) {
+      <Gap bench={bench} piece={piece}/>
+    }
+  </div>
+}
+
+view Handle(bench: Bench, core: Int) {
+  var grip: Grip? = none
+  live start = bench.start_of(core)
+  live length = bench.end_of(core) - @start
+
+  fn take_hold(event: PointerEvent) {
+    if event.button != 0 { return }
+    game.select(core)
+    @grip = Grip {
+      pointer: event.id,
+      x: event.client_x,
+      column: @start,
+      column_width: event.width / F64(@length),
+    }
+  }
+
+  fn follow(event: PointerEvent) {
+    held = @grip else return
+    if held.pointer != event.id { return }
+    columns = ((event.client_x - held.x) / held.column_width).round()
+    game.slide(core, held.column + columns.to_int_clamped(-bench.columns, bench.columns))
+  }
+
+  fn put_back() {
+    if @grip.take() is some(held) { game.slide(core, held.column) }
+  }
+
+  fn press(event: KeyEvent) {
+    if event.alt or event.ctrl or event.meta { return }
+    step = if event.shift { 5 } else { 1 }
+    column = game.current.bench.start_of(core)
+    match event.key {
+      "ArrowLeft" => game.slide(core, column - step)
+      "ArrowRight" => game.slide(core, column + step)
+      "Home" => game.slide(core, 0)
+      "End" => game.slide(core, bench.columns)
+      "Escape" => put_back()
+      else => return
+    }
+
+    event.prevent_default()
+  }
+
+  <div
+    id="core-{core}"
+    class="handle"
+    role="slider"
+    tabindex="0"
+    aria-label={words.core_name(core)}
+    aria-valuemin="0"
+    aria-valuemax={bench.columns - @length}
+    aria-valuenow={@start}
+    aria-valuetext="{game.current.year_of(@start)} to {game.current.year_of(@start + @length - 1)}"
+    aria-readonly={bench.is_pinned(core)}
+    style.left="{percent(bench, @start)}%"
+    style.width="{percent(bench, @length)}%"
+    on.focus={game.select(core)}
+    on.pointerdown={take_hold(event)}
+    on.pointermove={follow(event)}
+    on.pointerup={@grip = none}
+    on.pointercancel={put_back()}
+    on.keydown={press(event)}
+  ></div>
+}
+
+// The buttons at the crust above a piece. They stay with the side that won't move, so that they can
+// be pressed again and again.
+view Gap(bench: Bench, piece: Int) {
+  live core = bench.pieces[piece].core
+  live name = "gap {piece - bench.top_piece(@core)} of {words.core_name(@core)}"
+  live column = match game.bridge.loose_part(bench, piece) {
+    :upper => bench.pieces[piece].start
+    :lower => bench.pieces[piece - 1].end()
+  }
+
+  <div class="gap" style.left="{percent(bench, @column)}%">
+    <GapButton piece={piece} years={-1} label="Narrow {@name}">"−"</GapButton>
+    <output aria-label="Years in {@name}">{bench.gap_above(piece) else 0}</output>
+    <GapButton piece={piece} years={1} label="Widen {@name}">"+"</GapButton>
+  </div>
+}
+
+// It's never really disabled, since it would then drop the keyboard's focus.
+view GapButton(piece: Int, years: Int, label: Str, children: view()) {
+  <button
+    class="plain"
+    aria-label={label}
+    aria-disabled={game.with_gap_changed(piece, years) is none}
+    on.click={game.change_gap(piece, years)}
+  >
+    children()
+  </button>
+}

@@ -1,0 +1,47 @@
+// Helpers for page tests. A new player gets valley 1 of the first season, and the tests' clock
+// says that it's 2027. These are the valley's layers, as age:thickness. A bar is a crust, s, b and
+// v are sulfur, black and violet ash, and the star is the sled.
+//
+// West  0:15 1:12 2:8 3:12 4:15 | 7:3s 8:6 9:9 10:6 11:12 12:5 13:9 14:2 15:8b 16:14 17:12 18:14
+//       19:3 20:15 21:6 | 23:11 24:3 25:5v 26:15 27:5 28:9 29:2 30:11 31:6 32:9 33:11
+// East  0:14 1:12 2:9 3:12 4:15 5:3 6:9 7:3s 8:6 9:8 10:5 11:11 12:5 | 16:15 17:12 18:14 19:2
+//       20:14 21:5 22:8 23:12 24:3 25:6v 26:15 27:5 28:9* 29:3 30:11 31:5 32:9 33:11
+//
+// The surface core has West's ages 0 to 11, and the sled core has East's 18 to 29.
+import test_tabs { BrowserTab, TestColor, css, open_tab, wait }
+
+pub fn open_game() -> BrowserTab {
+  tab = open_tab("/")
+  tab.set_frame_rate(10)
+  tab
+}
+
+pub fn handle(core: Str) -> Text { css("[role=slider][aria-label='{core}']") }
+
+// The years that a core lies under, such as "2027 to 2018".
+pub fn years_of(tab: BrowserTab, core: Str) -> Text {
+  tab.attribute(handle(core), "aria-valuetext") else panic("{core} has no years")
+}
+
+pub fn score_of(tab: BrowserTab, core: Str) -> Text {
+  tab.texts(css(".lane[aria-label^='{core},'] .score")).join("")
+}
+
+pub fn slide_to(tab: BrowserTab, core: Str, column: Int) {
+  tab.press_in(handle(core), "Home")
+  for _ in 0..column / 5 { tab.press("shift+right") }
+  for _ in 0..column % 5 { tab.press("right") }
+}
+
+// The place on the bench's canvas of a point in a column, where 0.5 is the first column's middle.
+pub fn bench_x(tab: BrowserTab, column: F64) -> F64 {
+  tab.bounding_box(css("#bench")).width * column / 34.0
+}
+
+// The color that the bench has once it has come to rest.
+pub fn bench_color(tab: BrowserTab, column: F64, y: F64) -> TestColor {
+  wait(1500ms)
+  tab.color_at(css("#bench"), bench_x(tab, column), y)
+}
+
+pub fn is_snow(color: TestColor) -> Bool { color.r > 200 and color.g > 200 and color.b > 200 }

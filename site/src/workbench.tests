@@ -1,0 +1,114 @@
+import test_tabs { BrowserTab, TestColor, css }
+import ./play { bench_color, bench_x, handle, is_snow, open_game, score_of, slide_to, years_of }
+
+with test_tabs
+
+// The middles of the first two lanes.
+const first_lane = 144.0
+const second_lane = 194.0
+
+fn is_bar(color: TestColor) -> Bool { color == TestColor { r: 44, g: 127, b: 117, a: 255 } }
+
+test "the bench opens with a surface core and the sled's" {
+  tab = open_game()
+  expect tab.texts(css(".caption > :first-child"))
+    == ["Surface core West 0–10 m", "Sled core East 13.5–23.5 m"]
+  expect years_of(tab, "Surface core") == "2027 to 2018"
+  expect years_of(tab, "Sled core") == "2005 to 1994"
+  expect tab.name_of(css("#bench")) == "The bench, with a bridge of 5 years"
+}
+
+test "a stripe is as wide as its snowfall was deep, and ash has its color" {
+  tab = open_game()
+
+  // The sled core begins with 14 and then 2, and its eighth stripe is violet.
+  expect is_snow(bench_color(tab, 22.2, second_lane))
+    and is_snow(bench_color(tab, 23.5, second_lane))
+  expect not is_snow(bench_color(tab, 23.3, second_lane))
+  violet = bench_color(tab, 29.1, second_lane)
+  expect violet.b > 200 and violet.r > violet.g + 30
+}
+
+test "the chart has a bar for each year of the bridge, and none past the crust" {
+  tab = open_game()
+
+  // The bars stand on y = 110, and a snowfall of 15 is 64 high.
+  expect is_bar(bench_color(tab, 0.5, 48.0)) and not is_bar(bench_color(tab, 0.5, 44.0))
+  expect is_bar(bench_color(tab, 2.5, 78.0)) and not is_bar(bench_color(tab, 2.5, 74.0))
+  expect is_bar(bench_color(tab, 4.5, 105.0)) and not is_bar(bench_color(tab, 5.5, 105.0))
+}
+
+test "the keys slide a core, and its score follows" {
+  tab = open_game()
+  expect score_of(tab, "Sled core") == "no overlap"
+  slide_to(tab, "Sled core", 0)
+  expect score_of(tab, "Sled core") == "1 of 5 match"
+  tab.press("left")
+  expect years_of(tab, "Sled core") == "2027 to 2016"
+  tab.press("right")
+  expect score_of(tab, "Sled core") == "0 of 4 match"
+  tab.press("shift+right")
+  expect years_of(tab, "Sled core") == "2021 to 2010"
+  tab.press("End")
+  expect years_of(tab, "Sled core") == "2005 to 1994"
+}
+
+test "a match is lit green, and a clash red" {
+  tab = open_game()
+  slide_to(tab, "Sled core", 0)
+  matching = bench_color(tab, 0.5, 30.0)
+  clashing = bench_color(tab, 1.5, 30.0)
+  expect matching.g > matching.r + 50 and clashing.r > clashing.g + 50
+}
+
+fn drag_sled_core(tab: BrowserTab, columns: F64) {
+  tab.point_at(css(".bench"), bench_x(tab, 25.5), second_lane)
+  tab.pointer_down()
+  tab.point_at(css(".bench"), bench_x(tab, 25.5 + columns), second_lane + 60.0)
+}
+
+test "a core is dragged to the nearest year, and stays when it's let go" {
+  tab = open_game()
+  drag_sled_core(tab, -6.6)
+  tab.pointer_up()
+  tab.point_at(css(".bench"), bench_x(tab, 20.0), second_lane)
+  expect years_of(tab, "Sled core") == "2012 to 2001"
+  expect is_snow(bench_color(tab, 15.2, second_lane))
+    and not is_snow(bench_color(tab, 30.5, second_lane))
+}
+
+test "Escape calls off a drag" {
+  tab = open_game()
+  drag_sled_core(tab, -6.0)
+  expect years_of(tab, "Sled core") == "2011 to 2000"
+  tab.press("escape")
+  tab.point_at(css(".bench"), bench_x(tab, 24.0), second_lane)
+  tab.pointer_up()
+  expect years_of(tab, "Sled core") == "2005 to 1994"
+}
+
+test "a touch that's interrupted puts the core back" {
+  tab = open_game()
+  tab.finger_down(css(".bench"), bench_x(tab, 25.5), second_lane)
+  tab.finger_move(css(".bench"), bench_x(tab, 20.5), second_lane)
+  expect years_of(tab, "Sled core") == "2010 to 1999"
+  tab.cancel_touch()
+  expect years_of(tab, "Sled core") == "2005 to 1994"
+}
+
+test "the surface core doesn't slide" {
+  tab = open_game()
+  tab.press_in(handle("Surface core"), "right")
+  expect years_of(tab, "Surface core") == "2027 to 2018"
+  expect score_of(tab, "Surface core") == "fixed at the surface"
+}
+
+test "a gap opens by up to three years, and closes again" {
+  tab = open_game()
+  for _ in 0..4 { tab.press_in("Widen gap 1 of Surface core", "enter") }
+  expect tab.texts(css("output")) == ["3"] and years_of(tab, "Surface core") == "2027 to 2015"
+  expect not is_snow(bench_color(tab, 7.5, first_lane))
+    and is_snow(bench_color(tab, 12.5, first_lane))
+  tab.click("Narrow gap 1 of Surface core")
+  expect tab.texts(css("output")) == ["2"] and years_of(tab, "Surface core") == "2027 to 2016"
+}
