@@ -1,6 +1,6 @@
 @import "stet/look";
 
-@palette { color: #5eeab4; gray: cool }
+@palette { color: #5eb4ea; gray: cool }
 
 :root {
   --font-heading: "Iowan Old Style", "Palatino Linotype", Georgia, "Liberation Serif", serif;
@@ -20,6 +20,8 @@ html, body { background: var(--night); }
 
 main {
   display: grid;
+  grid-template-columns: clamp(300px, 31%, 440px) minmax(0, 1fr);
+  align-items: start;
   gap: 14px;
   max-width: 1500px;
   margin: 0 auto;
@@ -27,7 +29,7 @@ main {
   background: none;
 }
 
-main > header { display: flex; flex-wrap: wrap; align-items: center; gap: 8px 16px; }
+main > header { grid-column: 1 / -1; display: flex; flex-wrap: wrap; align-items: center; gap: 8px 16px; }
 main > header hgroup { margin-right: auto; }
 main > header p { margin: 0; color: var(--faint); }
 h1 { margin: 0; font-size: 1.75rem; font-weight: 500; letter-spacing: 0; }
@@ -38,4 +40,11 @@ h1 { margin: 0; font-size: 1.75rem; font-weight: 500; letter-spacing: 0; }
   border: 1px solid var(--edge);
   border-radius: 14px;
   background: var(--panel);
+}
+
+.site { padding: 0; overflow: hidden; }
+
+@media (max-width: 860px) {
+  main { grid-template-columns: minmax(0, 1fr); padding: 12px 10px 24px; }
+  .site { width: 100%; max-width: 440px; margin: 0 auto; }
 }

@@ -1,3 +1,4 @@
+import ./drill_site { DrillSite }
 import ./workbench { Workbench }
 
 view Page() {
@@ -8,6 +9,7 @@ view Page() {
         <p>"A lost sled lies deep in the ice. What year was it left there?"</p>
       </hgroup>
     </header>
+    <section class="panel site" aria-label="Drill site"><DrillSite/></section>
     <section class="panel" aria-label="Bench"><Workbench/></section>
   </main>
 }

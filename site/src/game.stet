@@ -1,15 +1,31 @@
 // The state of the game, and every change that the player can make to it.
 import time
+import ./rules/core { Spot }
 import ./rules/expedition { CalendarYear, Expedition, sled_core }
+import ./rules/summers { Side }
 
 pub var current = Expedition(:novice, 1, this_year())
 
 // The core that's compared with the bridge.
 pub var selected = sled_core
 
+// Where the next core would be taken.
+pub var aim = first_aim(@current)
+
 pub live bridge = @current.bridge()
 
 fn this_year() -> CalendarYear { time.date(Clock.now()).year }
+
+// The drill starts at the top of the glacier that the surface core isn't from.
+fn first_aim(fresh: Expedition) -> Spot { Spot { side: fresh.bench.spots[sled_core].side, top: 0 } }
+
+pub fn aim_at(side: Side, top: Int) { @aim = @current.survey(side).spot_near(top) }
+
+pub fn drill() -> Bool {
+  if not @current.drill(@aim) { return false }
+  @selected = @current.bench.spots.size - 1
+  true
+}
 
 pub fn select(core: Int) { @selected = core }
 

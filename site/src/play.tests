@@ -45,3 +45,14 @@ pub fn bench_color(tab: BrowserTab, column: F64, y: F64) -> TestColor {
 }
 
 pub fn is_snow(color: TestColor) -> Bool { color.r > 200 and color.g > 200 and color.b > 200 }
+
+// `top` is in decimeters.
+pub fn drill(tab: BrowserTab, side: Str, top: Int) {
+  tab.click(side)
+  tab.type("Depth", "{top}")
+  tab.click(css(".drill"))
+}
+
+pub fn bridge_of(tab: BrowserTab) -> Text {
+  tab.name_of(css("#bench")).replace("The bench, with a bridge of ", "")
+}
