@@ -42,6 +42,16 @@ h1 { margin: 0; font-size: 1.75rem; font-weight: 500; letter-spacing: 0; }
   background: var(--panel);
 }
 
+.notebook {
+  display: flex;
+  flex-wrap: wrap;
+  align-items: start;
+  gap: 10px 20px;
+  margin-bottom: 12px;
+  padding: 2px 4px 12px;
+  border-bottom: 1px solid var(--edge);
+}
+
 .site { padding: 0; overflow: hidden; }
 
 @media (max-width: 860px) {

@@ -1,3 +1,4 @@
+import ./coach { Coach }
 import ./drill_site { DrillSite }
 import ./workbench { Workbench }
 
@@ -10,6 +11,9 @@ view Page() {
       </hgroup>
     </header>
     <section class="panel site" aria-label="Drill site"><DrillSite/></section>
-    <section class="panel" aria-label="Bench"><Workbench/></section>
+    <section class="panel" aria-label="Bench">
+      <div class="notebook"><Coach/></div>
+      <Workbench/>
+    </section>
   </main>
 }

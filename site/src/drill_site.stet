@@ -11,7 +11,7 @@ import ./words
 
 const drilling_ms = 700.0
 
-live surveys = Side.all.map(side => game.current.survey(side))
+live surveys = game.current.surveys()
 live scale = DepthScale { deepest: max(@surveys[0].depth, @surveys[1].depth) }
 
 live picture = ValleyPicture {

@@ -1,5 +1,7 @@
 // What the page calls things.
-import ./rules/bridge { Comparison }
+import ./rules/advice { Advice }
+import ./rules/bench { Bench }
+import ./rules/bridge { Bridge, Comparison }
 import ./rules/core { Spot, meters }
 import ./rules/expedition { Refusal, sled_core, surface_core }
 import ./rules/survey { Survey }
@@ -37,4 +39,21 @@ fn glacier(survey: Survey) -> Text {
 
   if survey.sled is some(sled) { text.add(", and the sled at {meters(sled.top)} m") }
   text + "."
+}
+
+pub fn progress(bridge: Bridge, this_year: Int) -> Text {
+  if bridge.sled_column is not none { return "The bridge reaches the sled." }
+  "The bridge reaches back to {this_year - bridge.length + 1}."
+}
+
+// A hint says which core to try, and leaves the player to find where it goes.
+pub fn hint(advice: Advice, bench: Bench, has_cores_left: Bool) -> Text {
+  match advice {
+    :name_the_year => "Read its year off the ruler, and name it."
+    :slide(piece, _) => "{core_name(bench.pieces[piece].core)} fits somewhere. Drag it until four stripes in a row match, or a band of ash does."
+    :change_gap(piece, _) => "{core_name(bench.pieces[piece].core)} may be missing years at a yellow melt crust. Use − and + until its stripes match on both sides."
+    :drill(..) if not has_cores_left => "The cores have run out, so you'll have to guess the rest."
+    :drill(from, spot) if from != spot.side => "It stops at a melt crust in {from.title} Glacier, where years may be missing. Drill {spot.side.title} from about {meters(spot.top)} m to get across."
+    :drill(_, spot) => "Drill {spot.side.title} from about {meters(spot.top)} m, so that the new core overlaps the bridge's end."
+  }
 }

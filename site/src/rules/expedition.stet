@@ -61,6 +61,7 @@ fn Expedition.bring_up(edit self, spot: Spot, column: Int) {
 }
 
 pub fn Expedition.survey(self, side: Side) -> Survey { @valley.survey(side) }
+pub fn Expedition.surveys(self) -> List<Survey> { Side.all.map(side => @survey(side)) }
 pub fn Expedition.bridge(self) -> Bridge { Bridge.of(@bench.pieces) }
 pub fn Expedition.is_over(self) -> Bool { @answer is not none }
 pub fn Expedition.year_of(self, column: Int) -> Int { @this_year - column }

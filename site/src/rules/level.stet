@@ -2,6 +2,6 @@
 // cores may be wasted.
 pub table Level | title: Str     | years: Size | spare_cores: Size {
   novice        | "First season" | 34          | 4
-  skilled       | "Old hand"     | 46          | 4
-  expert        | "Deep ice"     | 58          | 4
+  skilled       | "Old hand"     | 46          | 5
+  expert        | "Deep ice"     | 58          | 6
 }

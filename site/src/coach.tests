@@ -1,0 +1,40 @@
+import test_tabs { BrowserTab, css }
+import ./play { drill, open_game, slide_to }
+
+with test_tabs
+
+fn says(tab: BrowserTab, progress: Str, hint: Str) -> Bool {
+  tab.texts(css(".coach h2")) == [progress] and tab.texts(css(".hint"))[0].starts_with(hint)
+}
+
+test "doing what the hints say builds the bridge" {
+  tab = open_game()
+  expect says(tab, "The bridge reaches back to 2023.", "It stops at a melt crust in West Glacier")
+  expect tab.has_text(css(".hint"), "Drill East from about 0 m")
+  drill(tab, "East", 0)
+  expect says(tab, "The bridge reaches back to 2017.", "Surface core may be missing years")
+  tab.click("Widen gap 1 of Surface core")
+  tab.click("Widen gap 1 of Surface core")
+  expect says(tab, "The bridge reaches back to 2016.", "Drill West from about 6.5 m")
+  drill(tab, "West", 65)
+  expect says(tab, "The bridge reaches back to 2016.", "Core 2 fits somewhere.")
+  slide_to(tab, "Core 2", 8)
+  expect says(tab, "The bridge reaches back to 2008.", "Drill West from about 12 m")
+  drill(tab, "West", 120)
+  slide_to(tab, "Core 3", 16)
+  expect says(tab, "The bridge reaches back to 2006.", "Sled core fits somewhere.")
+  slide_to(tab, "Sled core", 18)
+  expect says(tab, "The bridge reaches the sled.", "Read its year")
+}
+
+test "hints can be turned off" {
+  tab = open_game()
+  tab.click("Hints")
+  expect says(tab, "The bridge reaches back to 2023.", "Stuck?")
+}
+
+test "a hint doesn't ask for a core when there are none left" {
+  tab = open_game()
+  for n in 1..=7 { drill(tab, "West", 100 + n * 5) }
+  expect says(tab, "The bridge reaches back to 2023.", "The cores have run out")
+}
