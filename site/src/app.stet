@@ -1,5 +1,9 @@
+import widgets/dialog
+import ./answer { AnswerForm, Outcome }
 import ./coach { Coach }
 import ./drill_site { DrillSite }
+import ./game
+import ./rules/verdict { Verdict }
 import ./workbench { Workbench }
 
 view Page() {
@@ -12,8 +16,16 @@ view Page() {
     </header>
     <section class="panel site" aria-label="Drill site"><DrillSite/></section>
     <section class="panel" aria-label="Bench">
-      <div class="notebook"><Coach/></div>
+      <div class="notebook">
+        if Verdict.of(game.current) is some(verdict) {
+          <Outcome verdict={verdict}/>
+        } else {
+          <Coach/>
+          <AnswerForm/>
+        }
+      </div>
       <Workbench/>
     </section>
+    <dialog.ConfirmDialog/>
   </main>
 }

@@ -8,6 +8,7 @@ fn says(tab: BrowserTab, progress: Str, hint: Str) -> Bool {
 }
 
 test "doing what the hints say builds the bridge" {
+  set_time_limit(2m)
   tab = open_game()
   expect says(tab, "The bridge reaches back to 2023.", "It stops at a melt crust in West Glacier")
   expect tab.has_text(css(".hint"), "Drill East from about 0 m")

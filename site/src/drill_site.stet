@@ -17,9 +17,11 @@ live scale = DepthScale { deepest: max(@surveys[0].depth, @surveys[1].depth) }
 live picture = ValleyPicture {
   surveys: @surveys,
   scale: @scale,
-  bench: game.current.bench,
+  bench: game.bench,
   bridge: game.bridge,
   selected: game.selected,
+  this_year: game.current.this_year,
+  truth: game.truth?.valley,
   aim: if game.current.is_over() or game.current.cores_left() == 0 { none } else { game.aim },
 }
 

@@ -1,5 +1,6 @@
 // The state of the game, and every change that the player can make to it.
 import time
+import ./rules/bridge { Bridge }
 import ./rules/core { Spot }
 import ./rules/expedition { CalendarYear, Expedition, sled_core }
 import ./rules/summers { Side }
@@ -12,7 +13,11 @@ pub var selected = sled_core
 // Where the next core would be taken.
 pub var aim = first_aim(@current)
 
-pub live bridge = @current.bridge()
+pub live truth = @current.truth()
+
+// Once the year is named, the cores are shown where they belong.
+pub live bench = @truth?.bench else @current.bench
+pub live bridge = Bridge.of(@bench.pieces)
 
 fn this_year() -> CalendarYear { time.date(Clock.now()).year }
 
@@ -43,5 +48,7 @@ pub fn change_gap(piece: Int, years: Int) {
   @selected = @current.bench.pieces[piece].core
   arrange(with_gap_changed(piece, years) else return)
 }
+
+pub fn name_year(year: CalendarYear) { @current.name_year(year) }
 
 fn arrange(starts: [Int]) { _ = @current.arrange(starts) }

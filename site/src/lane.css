@@ -47,6 +47,8 @@
 }
 .selected .gap, .gap:hover { border-color: var(--crust); }
 
+.lost { padding: 0 8px; white-space: nowrap; }
+
 .gap button {
   position: relative;
   width: 24px;

@@ -100,8 +100,8 @@ view Handle(bench: Bench, core: Int) {
     aria-valuemin="0"
     aria-valuemax={bench.columns - @length}
     aria-valuenow={@start}
-    aria-valuetext="{game.current.year_of(@start)} to {game.current.year_of(@start + @length - 1)}"
-    aria-readonly={bench.is_pinned(core)}
+    aria-valuetext={words.years(bench, core, game.current.this_year)}
+    aria-readonly={bench.is_pinned(core) or game.current.is_over()}
     style.left="{percent(bench, @start)}%"
     style.width="{percent(bench, @length)}%"
     on.focus={game.select(core)}
@@ -118,15 +118,20 @@ view Handle(bench: Bench, core: Int) {
 view Gap(bench: Bench, piece: Int) {
   live core = bench.pieces[piece].core
   live name = "gap {piece - bench.top_piece(@core)} of {words.core_name(@core)}"
+  live years = bench.gap_above(piece) else 0
   live column = match game.bridge.loose_part(bench, piece) {
     :upper => bench.pieces[piece].start
     :lower => bench.pieces[piece - 1].end()
   }
 
   <div class="gap" style.left="{percent(bench, @column)}%">
-    <GapButton piece={piece} years={-1} label="Narrow {@name}">"−"</GapButton>
-    <output aria-label="Years in {@name}">{bench.gap_above(piece) else 0}</output>
-    <GapButton piece={piece} years={1} label="Widen {@name}">"+"</GapButton>
+    if game.current.is_over() {
+      <span class="lost">"{@years} lost"</span>
+    } else {
+      <GapButton piece={piece} years={-1} label="Narrow {@name}">"−"</GapButton>
+      <output aria-label="Years in {@name}">{@years}</output>
+      <GapButton piece={piece} years={1} label="Widen {@name}">"+"</GapButton>
+    }
   </div>
 }
 

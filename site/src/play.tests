@@ -12,7 +12,7 @@ import test_tabs { BrowserTab, TestColor, css, open_tab, wait }
 
 pub fn open_game() -> BrowserTab {
   tab = open_tab("/")
-  tab.set_frame_rate(10)
+  tab.set_frame_rate(4)
   tab
 }
 
@@ -20,7 +20,8 @@ pub fn handle(core: Str) -> Text { css("[role=slider][aria-label='{core}']") }
 
 // The years that a core lies under, such as "2027 to 2018".
 pub fn years_of(tab: BrowserTab, core: Str) -> Text {
-  tab.attribute(handle(core), "aria-valuetext") else panic("{core} has no years")
+  text = tab.attribute(handle(core), "aria-valuetext") else panic("{core} has no years")
+  text.cut(',').0
 }
 
 pub fn score_of(tab: BrowserTab, core: Str) -> Text {
@@ -55,4 +56,20 @@ pub fn drill(tab: BrowserTab, side: Str, top: Int) {
 
 pub fn bridge_of(tab: BrowserTab) -> Text {
   tab.name_of(css("#bench")).replace("The bench, with a bridge of ", "")
+}
+
+// Bridges the first valley with three cores, which is par.
+pub fn build_bridge(tab: BrowserTab) {
+  drill(tab, "East", 0)
+  for _ in 0..2 { tab.click("Widen gap 1 of Surface core") }
+  drill(tab, "West", 65)
+  slide_to(tab, "Core 2", 8)
+  drill(tab, "West", 120)
+  slide_to(tab, "Core 3", 16)
+  slide_to(tab, "Sled core", 18)
+}
+
+pub fn name_year(tab: BrowserTab, year: Int) {
+  tab.type("The sled's year", "{year}")
+  tab.click("Date the sled")
 }

@@ -15,6 +15,16 @@ pub fn place(spot: Spot) -> Text {
   "{spot.side.title} {meters(spot.top)}–{meters(spot.bottom())} m"
 }
 
+// The years that a core lies under.
+pub fn years(bench: Bench, core: Int, this_year: Int) -> Text {
+  span = "{this_year - bench.start_of(core)} to {this_year - bench.end_of(core) + 1}"
+  if bench.sled_in(core) is some(column) {
+    "{span}, with the sled at {this_year - column}"
+  } else {
+    span
+  }
+}
+
 pub fn score(comparisons: [Comparison]) -> Text {
   if comparisons.is_empty() { return "no overlap" }
   "{comparisons.count(it => it.is_match)} of {comparisons.size} match"

@@ -10,7 +10,7 @@ import ./paint/pen
 pub view Workbench() {
   var width = 0.0
   var motion = Motion {}
-  live bench = game.current.bench
+  live bench = game.bench
   live cores_from_top = lanes.order(@bench)
   live picture = Picture {
     bench: @bench,

@@ -4,10 +4,11 @@ import ../lanes { chart_height, ruler_height, tube_height }
 import ../rules/bench { Bench }
 import ../rules/bridge { Bridge, Comparison }
 import ../rules/core { Piece }
+import ../rules/expedition { sled_core }
 import ./colors
 import ./ice
 import ./motion { Motion }
-import ./pen { Box, Pen, dot, fill_box, label, line, polygon }
+import ./pen { Box, Pen, dot, fill_box, label, line, polygon, trace_rounded }
 
 const chart_bottom = ruler_height + chart_height
 
@@ -20,6 +21,7 @@ fn Picture.middle_of(self, column: Int) -> F64 { @left_of(column) + @column_widt
 pub fn Picture.draw(self, pen: Pen, motion: Motion) {
   @draw_ruler(pen)
   @draw_comparisons(pen)
+  @draw_sled_flag(pen)
   @draw_bridge_chart(pen, motion.bridge_length)
   for i, placed in @bench.pieces {
     box = @box_of(i, motion)
@@ -78,6 +80,22 @@ fn Picture.draw_comparisons(self, pen: Pen) {
   }
 }
 
+// The year that the sled lies under, which is in doubt until the bridge gets there.
+fn Picture.draw_sled_flag(self, pen: Pen) {
+  column = @bench.sled_in(sled_core) else return
+  x = @middle_of(column)
+  pen.set_line_dash([3.0, 4.0])
+  line(pen, [(x, 18.0), (x, lanes.top_of(@bench, sled_core))], colors.sled, 1.5)
+  pen.set_line_dash(List<F64>())
+
+  flag = Box { x: (x - 24.0).clamp(0.0, @width - 48.0), y: 0.0, width: 48.0, height: 18.0 }
+  trace_rounded(pen, flag, 5.0)
+  pen.fill_style = colors.sled
+  pen.fill()
+  doubt = if @bridge.sled_column is none { "?" } else { "" }
+  label(pen, "{@this_year - column}{doubt}", flag.middle_x(), 9.5, "#ffffff", size: 12)
+}
+
 fn draw_mark(pen: Pen, x: F64, y: F64, is_match: Bool) {
   if is_match {
     line(pen, [(x - 3.5, y), (x - 1.0, y + 3.0), (x + 3.5, y - 3.0)], colors.bridge, 2.0)
@@ -103,7 +121,8 @@ fn Picture.draw_ruler(self, pen: Pen) {
       color,
       1.0,
     )
-    if is_labeled { label(pen, "{year}", max(x, 16.0), 9.0, color) }
+    is_under_flag = @bench.sled_in(sled_core) is some(sled) and (@middle_of(sled) - x).abs() < 42.0
+    if is_labeled and not is_under_flag { label(pen, "{year}", max(x, 16.0), 9.0, color) }
   }
 
   line(pen, [(0.0, chart_bottom), (@width, chart_bottom)], "#9cc8ff30", 1.0)

@@ -3,7 +3,9 @@ import browser
 import ../rules/bench { Bench }
 import ../rules/bridge { Bridge }
 import ../rules/core { Piece, Spot, meters }
+import ../rules/glacier { Layer }
 import ../rules/survey { Survey }
+import ../rules/valley { Valley }
 import ../terrain { DepthScale, reach, surface }
 import ./colors
 import ./ice
@@ -20,6 +22,9 @@ pub data ValleyPicture {
   selected: Int,
   // Where the drill is, if there's more drilling to do.
   aim: Spot?,
+  this_year: Int,
+  // Every layer is shown once the expedition is over.
+  truth: Valley?,
 }
 
 // `drilled` is how much of the newest core has been cut, from 0 to 1.
@@ -33,6 +38,10 @@ pub fn ValleyPicture.draw(self, pen: Pen, seconds: F64, drilled: F64) {
   }
 
   for survey in @surveys {
+    if @truth is some(valley) {
+      @draw_lost_years(pen, valley.glacier(survey.side).layers, terrain.middle_of(survey.side))
+    }
+
     sled = survey.sled else continue
     ice.draw_sled(
       pen,
@@ -81,16 +90,53 @@ fn ValleyPicture.draw_glacier(self, pen: Pen, survey: Survey) {
   pen.fill()
   pen.clip()
 
-  // Radar shows where ash lies, but not which ash it is.
-  pen.set_line_dash([5.0, 5.0])
-  for depth in survey.ash_depths {
-    y = @scale.y_of(depth)
-    line(pen, [(x - reach, y), (x + reach, y)], "#14202ebb", 1.5)
+  if @truth is some(valley) {
+    @draw_layers(pen, valley.glacier(survey.side).layers, x)
+  } else {
+    @draw_radar(pen, survey, x)
   }
 
   pen.restore()
   line(pen, [(x - reach - 10.0, surface), (x + reach + 10.0, surface)], colors.snow, 3.0)
   label(pen, "{survey.side.title} Glacier", x, @scale.y_of(survey.depth) + 10.0, colors.faint_text)
+}
+
+// Radar shows where ash lies, but not which ash it is.
+fn ValleyPicture.draw_radar(self, pen: Pen, survey: Survey, x: F64) {
+  pen.set_line_dash([5.0, 5.0])
+  for depth in survey.ash_depths {
+    y = @scale.y_of(depth)
+    line(pen, [(x - reach, y), (x + reach, y)], "#14202ebb", 1.5)
+  }
+}
+
+fn ValleyPicture.draw_layers(self, pen: Pen, layers: [Layer], x: F64) {
+  for Layer { age, stripe } in layers {
+    band = Box { ..@span(x, stripe.top, stripe.bottom()), x: x - 2.0 * reach, width: 4.0 * reach }
+    if stripe.ash is some(ash) {
+      fill_box(pen, band, "{colors.of_ash(ash)}cc")
+    } else if age % 2 == 0 {
+      fill_box(pen, band, "#ffffff55")
+    }
+
+    if stripe.is_under_crust {
+      line(pen, [(band.x, band.y), (band.right(), band.y)], colors.crust, 2.0)
+    }
+  }
+}
+
+// A tag on each crust says which years it took.
+fn ValleyPicture.draw_lost_years(self, pen: Pen, layers: [Layer], x: F64) {
+  for i in 1..layers.size {
+    (newest, oldest) = (@this_year - layers[i - 1].age - 1, @this_year - layers[i].age + 1)
+    if newest < oldest { continue }
+    y = @scale.y_of(layers[i].stripe.top)
+    trace_rounded(pen, Box { x: x - 40.0, y: y - 7.0, width: 80.0, height: 14.0 }, 7.0)
+    pen.fill_style = "#07111fee"
+    pen.fill()
+    span = if newest == oldest { "{oldest}" } else { "{oldest}–{(newest % 100).zero_pad(2)}" }
+    label(pen, "{span} lost", x, y + 0.5, colors.crust, size: 10)
+  }
 }
 
 fn ValleyPicture.draw_depths(self, pen: Pen) {

@@ -38,7 +38,7 @@ fn tied_pieces(bench: Bench, bridge: Bridge) -> List<Int> {
 // A column at which a loose piece would tie, if it would then reach the bridge's end or the sled.
 fn useful_column(bench: Bench, bridge: Bridge, loose: Placed) -> Int? {
   tied = tied_pieces(bench, bridge)
-  has_sled = loose.piece.stripes.any(stripe => stripe.has_sled)
+  has_sled = loose.sled_column() is not none
   var moved = copy loose
   for column in 0..bridge.length {
     moved.start = column

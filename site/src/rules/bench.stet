@@ -14,6 +14,10 @@ pub fn Placed.covers(self, column: Int) -> Bool { @start <= column < @end() }
 
 pub fn Placed.stripe_in(self, column: Int) -> Stripe { @piece.stripes[column - @start] }
 
+pub fn Placed.sled_column(self) -> Int? {
+  @start + try @piece.stripes.find_where(stripe => stripe.has_sled)
+}
+
 // Cores are listed in the order that they were drilled, and each one's pieces from the top down.
 pub type Bench {
   pub readonly columns: Size,
@@ -105,6 +109,11 @@ pub fn Bench.end_of(self, core: Int) -> Int { @pieces[@bottom_piece(core)].end()
 
 pub fn Bench.is_pinned(self, core: Int) -> Bool {
   @pieces[@top_piece(core)].piece.is_from_surface()
+}
+
+// The column that the sled lies under, if it's in this core.
+pub fn Bench.sled_in(self, core: Int) -> Int? {
+  @pieces.filter(placed => placed.core == core).filter_map(placed => placed.sled_column()).first()
 }
 
 // The years left empty above a piece. It's none for the top piece of a core.

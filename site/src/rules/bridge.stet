@@ -49,10 +49,7 @@ fn next_link(pieces: [Placed], links: [Int]) -> Int? {
 // The sled's column, once the bridge reaches it.
 pub fn find_sled(pieces: [Placed]) -> Int? {
   for link in find_links(pieces) {
-    placed = pieces[link]
-    if placed.piece.stripes.find_where(stripe => stripe.has_sled) is some(at) {
-      return placed.start + at
-    }
+    if pieces[link].sled_column() is some(column) { return column }
   }
 
   none

@@ -102,13 +102,16 @@ pub fn Expedition.name_year(edit self, year: CalendarYear) {
   if not @is_over() { @answer = year }
 }
 
-pub data Truth { valley: Valley, starts: List<Int>, sled_year: Int }
+// `bench` has the player's cores at their true years.
+pub data Truth { valley: Valley, bench: Bench, sled_year: Int }
 
 pub fn Expedition.truth(self) -> Truth? {
   claim (result is none) == (@answer is none)
 
   if not @is_over() { return none }
-  Truth { valley: @valley, starts: @true_starts, sled_year: @year_of(@valley.sled_age) }
+  var bench = @bench
+  if not bench.arrange(@true_starts) { panic("the true years break a rule of the bench") }
+  Truth { valley: @valley, bench, sled_year: @year_of(@valley.sled_age) }
 }
 
 // Whatever has been drilled and however it's laid out, the player is never shown a false date.

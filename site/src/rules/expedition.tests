@@ -36,6 +36,8 @@ test "any spot in reach gives a core that fits the bench" (
   spot = expedition.survey(side).spot_near(top % 600)
   expect expedition.drill(spot) == not expedition.valley.opening_spots().has(spot)
   expect expedition.bench.end_of(expedition.bench.spots.size - 1) <= level.years
+  expedition.name_year(2000)
+  expect expedition.truth()?.bench.starts() == expedition.true_starts
 }
 
 test "the drill refuses a used hole, rock, and one core too many" {
