@@ -34,6 +34,11 @@ main > header hgroup { margin-right: auto; }
 main > header p { margin: 0; color: var(--faint); }
 h1 { margin: 0; font-size: 1.75rem; font-weight: 500; letter-spacing: 0; }
 
+main > header button:not(.primary) { border-color: var(--edge); background: var(--panel); }
+
+dialog { border: 1px solid var(--edge); background: var(--panel); }
+dialog h2 { font-family: var(--font-heading); font-size: 1.4rem; font-weight: 500; }
+
 .panel {
   min-width: 0;
   padding: 12px;

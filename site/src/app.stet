@@ -1,31 +1,45 @@
+import icons { Icon }
 import widgets/dialog
 import ./answer { AnswerForm, Outcome }
 import ./coach { Coach }
 import ./drill_site { DrillSite }
 import ./game
 import ./rules/verdict { Verdict }
+import ./setup { Setup }
 import ./workbench { Workbench }
 
 view Page() {
+  var is_setting_up = false
+
   <main class="dark">
     <header>
       <hgroup>
         <h1>"Stripes in Two Glaciers"</h1>
         <p>"A lost sled lies deep in the ice. What year was it left there?"</p>
       </hgroup>
+      <p class="valley-name">"{game.current.level.title} · Valley {game.current.number}"</p>
+      <button class.primary={game.current.is_over()} on.click={@is_setting_up = true}>
+        <Icon name={icons.mountain_snow}/>
+        "New expedition"
+      </button>
     </header>
-    <section class="panel site" aria-label="Drill site"><DrillSite/></section>
-    <section class="panel" aria-label="Bench">
-      <div class="notebook">
-        if Verdict.of(game.current) is some(verdict) {
-          <Outcome verdict={verdict}/>
-        } else {
-          <Coach/>
-          <AnswerForm/>
-        }
-      </div>
-      <Workbench/>
-    </section>
+    <Camp key={game.outing}/>
+    if @is_setting_up { <Setup on.close={@is_setting_up = false}/> }
     <dialog.ConfirmDialog/>
   </main>
+}
+
+view Camp() {
+  <section class="panel site" aria-label="Drill site"><DrillSite/></section>
+  <section class="panel" aria-label="Bench">
+    <div class="notebook">
+      if Verdict.of(game.current) is some(verdict) {
+        <Outcome verdict={verdict}/>
+      } else {
+        <Coach/>
+        <AnswerForm/>
+      }
+    </div>
+    <Workbench/>
+  </section>
 }

@@ -3,9 +3,14 @@ import time
 import ./rules/bridge { Bridge }
 import ./rules/core { Spot }
 import ./rules/expedition { CalendarYear, Expedition, sled_core }
+import ./rules/level { Level }
 import ./rules/summers { Side }
+import ./rules/valley { ValleyNumber }
 
 pub var current = Expedition(:novice, 1, this_year())
+
+// This goes up when another expedition takes the current one's place, so that views start afresh.
+pub var outing = 0
 
 // The core that's compared with the bridge.
 pub var selected = sled_core
@@ -23,6 +28,17 @@ fn this_year() -> CalendarYear { time.date(Clock.now()).year }
 
 // The drill starts at the top of the glacier that the surface core isn't from.
 fn first_aim(fresh: Expedition) -> Spot { Spot { side: fresh.bench.spots[sled_core].side, top: 0 } }
+
+pub fn begin(level: Level, number: ValleyNumber) {
+  switch_to(Expedition(level, number, this_year()))
+}
+
+fn switch_to(take next: Expedition) {
+  @current = next
+  @outing += 1
+  @selected = sled_core
+  @aim = first_aim(@current)
+}
 
 pub fn aim_at(side: Side, top: Int) { @aim = @current.survey(side).spot_near(top) }
 

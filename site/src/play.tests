@@ -73,3 +73,10 @@ pub fn name_year(tab: BrowserTab, year: Int) {
   tab.type("The sled's year", "{year}")
   tab.click("Date the sled")
 }
+
+pub fn set_out(tab: BrowserTab, level: Str, number: Int) {
+  tab.click("New expedition")
+  tab.click(level)
+  tab.type("Valley", "{number}")
+  tab.click("Set out")
+}

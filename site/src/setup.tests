@@ -1,0 +1,50 @@
+import test_tabs { css, role }
+import ./play { build_bridge, drill, name_year, open_game }
+
+with test_tabs
+
+const warning = "The expedition that you're on will be abandoned."
+
+test "a new expedition clears the bench, the drill and a half-typed year" {
+  tab = open_game()
+  drill(tab, "West", 170)
+  tab.type("The sled's year", "19")
+  play.set_out(tab, "Deep ice", 77)
+  expect tab.is_visible("Deep ice · Valley 77") and tab.count(role(:dialog)) == 0
+  expect tab.texts(css(".caption b")) == ["Surface core", "Sled core"]
+  expect tab.value("Depth") == "0" and tab.value("The sled's year") == ""
+  expect tab.is_visible("Stuck? The lamp gives hints.")
+}
+
+test "the dialog warns of work that would be lost, and Cancel keeps it" {
+  tab = open_game()
+  tab.click("New expedition")
+  expect not tab.is_visible(warning)
+  tab.press("escape")
+  drill(tab, "East", 0)
+  tab.click("New expedition")
+  expect tab.is_visible(warning)
+  tab.click("Cancel")
+  expect tab.is_visible("First season · Valley 1") and tab.count(css(".lane")) == 3
+}
+
+test "a valley that doesn't exist is refused" {
+  tab = open_game()
+  tab.click("New expedition")
+  for typed in ["", "0", "10000", "ice"] {
+    tab.type("Valley", typed)
+    tab.click("Set out")
+    expect tab.count(role(:dialog)) == 1
+  }
+}
+
+test "after a bridge, the next level is offered" {
+  set_time_limit(2m)
+  tab = open_game()
+  build_bridge(tab)
+  name_year(tab, 1999)
+  tab.click("New expedition")
+  expect tab.is_checked("Old hand") and not tab.is_visible(warning)
+  tab.click("Set out")
+  expect tab.count(css(".outcome")) == 0 and tab.is_enabled(css(".drill"))
+}
