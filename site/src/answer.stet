@@ -18,13 +18,16 @@ pub view AnswerForm() {
         "Your bridge doesn't reach the sled yet."
       }
 
+      outing = game.outing
       is_sure = await dialog.confirm(
         "Name {named}?",
         detail: "{doubt} You only get one try.",
         accept: "Name {named}",
         decline: "Keep working",
       )
-      if not is_sure { return }
+
+      // Another tab may have changed the expedition while the question was open.
+      if not is_sure or game.outing != outing { return }
     }
 
     game.name_year(named)

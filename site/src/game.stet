@@ -1,13 +1,18 @@
 // The state of the game, and every change that the player can make to it.
+import storage
 import time
 import ./rules/bridge { Bridge }
 import ./rules/core { Spot }
 import ./rules/expedition { CalendarYear, Expedition, sled_core }
 import ./rules/level { Level }
+import ./rules/logbook { Logbook }
 import ./rules/summers { Side }
 import ./rules/valley { ValleyNumber }
 
-pub var current = Expedition(:novice, 1, this_year())
+// Every move is saved, and a move in another tab is taken up here, so the two never drift apart.
+live saved = storage.slot<Logbook?>("expedition", none, on.outside_change: switch_to(resumed()))
+
+pub var current = resumed()
 
 // This goes up when another expedition takes the current one's place, so that views start afresh.
 pub var outing = 0
@@ -24,6 +29,13 @@ pub live truth = @current.truth()
 pub live bench = @truth?.bench else @current.bench
 pub live bridge = Bridge.of(@bench.pieces)
 
+// A new player starts in a valley that's known to be a good one to learn in.
+fn resumed() -> Expedition {
+  @saved.value?.replay() else Expedition(:novice, 1, this_year())
+}
+
+fn save() { @saved.set(Logbook.of(@current)) }
+
 fn this_year() -> CalendarYear { time.date(Clock.now()).year }
 
 // The drill starts at the top of the glacier that the surface core isn't from.
@@ -31,6 +43,7 @@ fn first_aim(fresh: Expedition) -> Spot { Spot { side: fresh.bench.spots[sled_co
 
 pub fn begin(level: Level, number: ValleyNumber) {
   switch_to(Expedition(level, number, this_year()))
+  save()
 }
 
 fn switch_to(take next: Expedition) {
@@ -45,6 +58,7 @@ pub fn aim_at(side: Side, top: Int) { @aim = @current.survey(side).spot_near(top
 pub fn drill() -> Bool {
   if not @current.drill(@aim) { return false }
   @selected = @current.bench.spots.size - 1
+  save()
   true
 }
 
@@ -65,6 +79,11 @@ pub fn change_gap(piece: Int, years: Int) {
   arrange(with_gap_changed(piece, years) else return)
 }
 
-pub fn name_year(year: CalendarYear) { @current.name_year(year) }
+pub fn name_year(year: CalendarYear) {
+  @current.name_year(year)
+  save()
+}
 
-fn arrange(starts: [Int]) { _ = @current.arrange(starts) }
+fn arrange(starts: [Int]) {
+  if starts != @current.bench.starts() and @current.arrange(starts) { save() }
+}

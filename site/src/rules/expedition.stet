@@ -13,7 +13,7 @@ import ./valley { Valley, ValleyNumber }
 // The places of the two opening cores on the bench.
 pub const surface_core = 0
 pub const sled_core = 1
-const opening_cores = 2
+pub const opening_cores = 2
 
 pub type CalendarYear = Int where 1000 <= it <= 9999, "Write a year with four digits."
 

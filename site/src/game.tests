@@ -1,0 +1,64 @@
+import test_tabs { css, wait }
+import ./play { bridge_of, open_game, set_out, slide_to, years_of }
+
+with test_tabs
+
+test "a reload keeps the cores, their places and their gaps" {
+  tab = open_game()
+  play.drill(tab, "East", 10)
+  slide_to(tab, "Core 1", 1)
+  tab.click("Widen gap 1 of Surface core")
+  tab.reload()
+  expect bridge_of(tab) == "12 years" and years_of(tab, "Core 1") == "2026 to 2016"
+  expect tab.texts(css("output")) == ["1"] and tab.is_visible("6 cores left · par 3")
+}
+
+test "a reload gives back neither a core nor the one try" {
+  tab = open_game()
+  set_out(tab, "Old hand", 5)
+  tab.reload()
+  expect tab.is_visible("Old hand · Valley 5")
+  play.drill(tab, "East", 10)
+  tab.reload()
+  expect tab.count(css(".lane")) == 3
+  play.name_year(tab, 2020)
+  tab.click("Name 2020")
+  tab.reload()
+  expect tab.has_text(css(".outcome h2"), "not 2020.")
+}
+
+test "two tabs share one expedition" {
+  set_time_limit(2m)
+  first = open_game()
+  second = open_game()
+  play.drill(first, "East", 10)
+  wait(1s)
+  slide_to(second, "Core 1", 1)
+  wait(1s)
+  expect bridge_of(first) == "12 years"
+  set_out(second, "Deep ice", 9)
+  wait(1s)
+  expect first.is_visible("Deep ice · Valley 9") and first.count(css(".lane")) == 2
+}
+
+test "a guess that's being confirmed isn't spent on another tab's new expedition" {
+  set_time_limit(2m)
+  first = open_game()
+  second = open_game()
+  play.name_year(first, 2000)
+  set_out(second, "Deep ice", 9)
+  wait(1s)
+  first.click("Name 2000")
+  wait(1s)
+  expect first.count(css(".outcome")) == 0 and second.count(css(".outcome")) == 0
+}
+
+test "a damaged save gives a fresh start" {
+  tab = open_game()
+  illegal = `{"level":"expert","number":3,"this_year":2027,"drilled":[],"starts":[4],"answer":null}`
+  for text in ["nonsense", illegal] {
+    tab.store(:local, "expedition", text, is_heard: false)
+    tab.reload()
+    expect tab.is_visible("First season · Valley 1")
+  }
+}

@@ -1,0 +1,40 @@
+// What's saved of an expedition: only the player's own moves, from which it's played again.
+import json { Json }
+import ./core { Spot }
+import ./expedition { CalendarYear, Expedition, opening_cores }
+import ./level { Level }
+import ./valley { ValleyNumber }
+
+pub data Logbook {
+  level: Level,
+  number: ValleyNumber,
+  this_year: CalendarYear,
+  drilled: List<Spot>,
+  starts: List<Int>,
+  answer: CalendarYear?,
+}
+
+Logbook is Json
+
+pub fn Logbook.of(expedition: Expedition) -> Logbook {
+  Logbook {
+    level: expedition.level,
+    number: expedition.number,
+    this_year: expedition.this_year,
+    drilled: expedition.bench.spots[opening_cores..],
+    starts: expedition.bench.starts(),
+    answer: expedition.answer,
+  }
+}
+
+// It's none if the logbook has a move that the rules don't allow.
+pub fn Logbook.replay(self) -> Expedition? {
+  var expedition = Expedition(@level, @number, @this_year)
+  for spot in @drilled {
+    if not expedition.drill(spot) { return none }
+  }
+
+  if not expedition.arrange(@starts) { return none }
+  if @answer is some(year) { expedition.name_year(year) }
+  expedition
+}
