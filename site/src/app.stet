@@ -4,12 +4,14 @@ import ./answer { AnswerForm, Outcome }
 import ./coach { Coach }
 import ./drill_site { DrillSite }
 import ./game
+import ./guide { Instructions, Legend }
 import ./rules/verdict { Verdict }
 import ./setup { Setup }
 import ./workbench { Workbench }
 
 view Page() {
   var is_setting_up = false
+  var is_reading = false
 
   <main class="dark">
     <header>
@@ -18,6 +20,7 @@ view Page() {
         <p>"A lost sled lies deep in the ice. What year was it left there?"</p>
       </hgroup>
       <p class="valley-name">"{game.current.level.title} · Valley {game.current.number}"</p>
+      <button on.click={@is_reading = true}>"How to play"</button>
       <button class.primary={game.current.is_over()} on.click={@is_setting_up = true}>
         <Icon name={icons.mountain_snow}/>
         "New expedition"
@@ -25,6 +28,7 @@ view Page() {
     </header>
     <Camp key={game.outing}/>
     if @is_setting_up { <Setup on.close={@is_setting_up = false}/> }
+    if @is_reading { <Instructions on.close={@is_reading = false}/> }
     <dialog.ConfirmDialog/>
   </main>
 }
@@ -41,5 +45,6 @@ view Camp() {
       }
     </div>
     <Workbench/>
+    <Legend/>
   </section>
 }

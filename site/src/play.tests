@@ -1,10 +1,10 @@
 // Helpers for page tests. A new player gets valley 1 of the first season, and the tests' clock
-// says that it's 2027. These are the valley's layers, as age:thickness. A bar is a crust, s, b and
-// v are sulfur, black and violet ash, and the star is the sled.
+// says that it's 2027. These are the valley's layers, as age:thickness. A bar is a crust, r, b and
+// v are rose, black and violet ash, and the star is the sled.
 //
-// West  0:15 1:12 2:8 3:12 4:15 | 7:3s 8:6 9:9 10:6 11:12 12:5 13:9 14:2 15:8b 16:14 17:12 18:14
+// West  0:15 1:12 2:8 3:12 4:15 | 7:3r 8:6 9:9 10:6 11:12 12:5 13:9 14:2 15:8b 16:14 17:12 18:14
 //       19:3 20:15 21:6 | 23:11 24:3 25:5v 26:15 27:5 28:9 29:2 30:11 31:6 32:9 33:11
-// East  0:14 1:12 2:9 3:12 4:15 5:3 6:9 7:3s 8:6 9:8 10:5 11:11 12:5 | 16:15 17:12 18:14 19:2
+// East  0:14 1:12 2:9 3:12 4:15 5:3 6:9 7:3r 8:6 9:8 10:5 11:11 12:5 | 16:15 17:12 18:14 19:2
 //       20:14 21:5 22:8 23:12 24:3 25:6v 26:15 27:5 28:9* 29:3 30:11 31:5 32:9 33:11
 //
 // The surface core has West's ages 0 to 11, and the sled core has East's 18 to 29.

@@ -12,7 +12,7 @@ pub const sled = "#e5383b"
 pub table of_ash(ash: Ash) -> Str {
   :rust   => "#d9622b"
   :violet => "#9d5cf0"
-  :sulfur => "#c9b800"
+  :rose   => "#ee6fb8"
   :soot   => "#17151a"
   :olive  => "#5c9a35"
 }

@@ -9,7 +9,7 @@ pub const drift = 1
 // This many stripes in a row are enough to recognize a run of years.
 pub const telling_run = 4
 
-pub type Ash = rust | violet | sulfur | soot | olive
+pub type Ash = rust | violet | rose | soot | olive
 
 pub data Stripe {
   top: Int,
