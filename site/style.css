@@ -37,6 +37,8 @@ h1 { margin: 0; font-size: 1.75rem; font-weight: 500; letter-spacing: 0; }
 main > header button:not(.primary) { border-color: var(--edge); background: var(--panel); }
 
 dialog { border: 1px solid var(--edge); background: var(--panel); }
+dialog input:not([type="radio"]) { background: var(--night); }
+dialog button:not(.primary) { background: #24466b; }
 dialog h2 { font-family: var(--font-heading); font-size: 1.4rem; font-weight: 500; }
 
 .panel {
@@ -57,9 +59,13 @@ dialog h2 { font-family: var(--font-heading); font-size: 1.4rem; font-weight: 50
   border-bottom: 1px solid var(--edge);
 }
 
-.site { padding: 0; overflow: hidden; }
+.site { position: sticky; top: 14px; padding: 0; overflow: hidden; }
 
 @media (max-width: 860px) {
   main { grid-template-columns: minmax(0, 1fr); padding: 12px 10px 24px; }
-  .site { width: 100%; max-width: 440px; margin: 0 auto; }
+  .site { position: static; width: 100%; max-width: 440px; margin: 0 auto; }
+}
+
+@media (max-width: 520px) {
+  .valley-name { width: 100%; }
 }

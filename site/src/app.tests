@@ -9,6 +9,20 @@ test "the page fits a phone" {
   expect not tab.overflows_horizontally(css("html"))
 }
 
+test "the deepest bench fits a laptop without scrolling sideways" {
+  tab = open_game()
+  tab.resize(1280, 800)
+  play.set_out(tab, "Deep ice", 77)
+  expect not tab.overflows_horizontally(css(".bench-scroller"))
+}
+
+test "a welcome fills the empty bench until the first core arrives" {
+  tab = open_game()
+  expect tab.is_visible(css(".welcome"))
+  play.drill(tab, "East", 0)
+  expect not tab.is_visible(css(".welcome"))
+}
+
 test "the instructions open and close" {
   tab = open_game()
   tab.click("How to play")

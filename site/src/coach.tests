@@ -11,7 +11,7 @@ test "doing what the hints say builds the bridge" {
   set_time_limit(2m)
   tab = open_game()
   expect says(tab, "The bridge reaches back to 2023.", "It stops at a melt crust in West Glacier")
-  expect tab.has_text(css(".hint"), "Drill East from about 0 m")
+  expect tab.has_text(css(".hint"), "Drill East from the surface")
   drill(tab, "East", 0)
   expect says(tab, "The bridge reaches back to 2017.", "Surface core may be missing years")
   tab.click("Widen gap 1 of Surface core")

@@ -72,7 +72,7 @@ test "a core is drawn in its hole, and turns green when it ties" {
 test "a double click drills once" {
   tab = open_game()
   tab.double_click(css(".drill"))
-  expect tab.is_disabled("East 0–10 m is drilled") and tab.is_visible("6 cores left · par 3")
+  expect tab.is_disabled("Press on the ice to aim again") and tab.is_visible("6 cores left · par 3")
 }
 
 test "the drill stops when the cores run out" {

@@ -51,7 +51,7 @@
 
 .gap button {
   position: relative;
-  width: 24px;
+  width: 22px;
   min-width: 0;
   height: 16px;
   min-height: 0;

@@ -7,7 +7,7 @@ pub const lane_height = 50.0
 pub const tube_height = 28.0
 
 // Below this, stripes are too thin to tell apart, and the bench scrolls sideways.
-pub const narrowest_column = 15
+pub const narrowest_column = 13
 
 const first_lane = ruler_height + chart_height + 20.0
 const fewest_lanes = 6

@@ -33,7 +33,7 @@ pub fn score(comparisons: [Comparison]) -> Text {
 pub fn drill_button(aim: Spot, refusal: Refusal?) -> Text {
   match refusal {
     some(:no_cores_left) => "No cores left"
-    some(:already_drilled) => "{place(aim)} is drilled"
+    some(:already_drilled) => "Press on the ice to aim again"
     else => "Drill {place(aim)}"
   }
 }
@@ -56,6 +56,10 @@ pub fn progress(bridge: Bridge, this_year: Int) -> Text {
   "The bridge reaches back to {this_year - bridge.length + 1}."
 }
 
+fn start(spot: Spot) -> Text {
+  if spot.top == 0 { "the surface" } else { "about {meters(spot.top)} m" }
+}
+
 // A hint says which core to try, and leaves the player to find where it goes.
 pub fn hint(advice: Advice, bench: Bench, has_cores_left: Bool) -> Text {
   match advice {
@@ -63,7 +67,8 @@ pub fn hint(advice: Advice, bench: Bench, has_cores_left: Bool) -> Text {
     :slide(piece, _) => "{core_name(bench.pieces[piece].core)} fits somewhere. Drag it until four stripes in a row match, or a band of ash does."
     :change_gap(piece, _) => "{core_name(bench.pieces[piece].core)} may be missing years at a yellow melt crust. Use − and + until its stripes match on both sides."
     :drill(..) if not has_cores_left => "The cores have run out, so you'll have to guess the rest."
-    :drill(from, spot) if from != spot.side => "It stops at a melt crust in {from.title} Glacier, where years may be missing. Drill {spot.side.title} from about {meters(spot.top)} m to get across."
-    :drill(_, spot) => "Drill {spot.side.title} from about {meters(spot.top)} m, so that the new core overlaps the bridge's end."
+    :drill(from, spot) if from != spot.side => "It stops at a melt crust in {from.title} Glacier, where years may be missing. Drill {spot.side.title} from {start(spot)} to get across."
+    :drill(_, spot) =>
+      "Drill {spot.side.title} from {start(spot)}, so that the new core overlaps the bridge's end."
   }
 }

@@ -58,5 +58,12 @@ pub view Workbench() {
       ></canvas>
       for core in @cores_from_top { <Lane bench={@bench} core={core}/> }
     </div>
+    if game.current.cores_drilled() == 0 and not game.current.is_over() {
+      <p class="welcome">
+        <b>"Build a bridge from today's snow to the sled."</b>
+        "Each stripe is a year, but both glaciers have lost some to warm summers. "
+        "Drill cores from each, and slide them together until their stripes match."
+      </p>
+    }
   </div>
 }
