@@ -64,6 +64,9 @@ pub data Bridge {
 }
 
 pub fn Bridge.of(pieces: [Placed]) -> Bridge {
+  claim result.is_tied.size == pieces.size and result.sled_column == find_sled(pieces)
+  claim every i, is_tied in result.is_tied { is_tied == find_links(pieces).has(i) }
+
   links = find_links(pieces)
   Bridge {
     is_tied: List.filled_by(pieces.size, i => links.has(i)),

@@ -1,7 +1,7 @@
 // One game, from the first core to the answer. The valley is private, so until the answer is in,
 // the rest of the page can only see the bench and the radar survey.
 import ./bench { Bench }
-import ./bridge { Bridge, find_links, find_sled }
+import ./bridge { Bridge }
 import ./core { Spot }
 import ./dating { a_bridge_never_lies, belongs_at, true_age }
 import ./level { Level }
@@ -53,6 +53,9 @@ pub fn Expedition.new(level: Level, number: ValleyNumber, this_year: CalendarYea
 }
 
 fn Expedition.bring_up(edit self, spot: Spot, column: Int) {
+  // What reaches the bench is cut from the stripes alone, with their ages left behind.
+  claim @bench.ice() == old @bench.ice() + core.cut(@valley.glacier(spot.side).stripes(), spot)
+
   pieces = core.cut(@valley.glacier(spot.side).stripes(), spot)
   var ages = List<Int>()
   for piece in pieces { ages.push(true_age(@valley, spot.side, piece)) }
@@ -116,9 +119,12 @@ pub fn Expedition.truth(self) -> Truth? {
 
 // Whatever has been drilled and however it's laid out, the player is never shown a false date.
 pub proof fn the_bridge_shows_true_years(expedition: Expedition) {
-  spec pieces = expedition.bench.pieces
-  claim every link in find_links(pieces) { pieces[link].start == expedition.true_starts[link] }
-  claim find_sled(pieces) is none or find_sled(pieces) == expedition.valley.sled_age
+  spec shown = expedition.bridge()
+  claim every i, placed in expedition.bench.pieces {
+    if shown.is_tied[i] { placed.start == expedition.true_starts[i] }
+  }
 
-  a_bridge_never_lies(expedition.valley, pieces, expedition.true_starts)
+  claim shown.sled_column is none or shown.sled_column == expedition.valley.sled_age
+
+  a_bridge_never_lies(expedition.valley, expedition.bench.pieces, expedition.true_starts)
 }
