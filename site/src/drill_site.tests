@@ -69,6 +69,18 @@ test "a core is drawn in its hole, and turns green when it ties" {
   expect color_at(tab, 321.0, 120.0) != (94, 234, 180)
 }
 
+test "the glaciers show their layers only once the year is named" {
+  tab = open_game()
+  (red, green, _) = color_at(tab, 50.0, 115.0)
+  expect red > 60 and green > 120
+
+  // West Glacier has black ash from 114 to 122.
+  play.name_year(tab, 2000)
+  tab.click("Name 2000")
+  (_, sooty_green, _) = color_at(tab, 50.0, 116.0)
+  expect sooty_green < 70
+}
+
 test "a double click drills once" {
   tab = open_game()
   tab.double_click(css(".drill"))

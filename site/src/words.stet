@@ -25,6 +25,19 @@ pub fn years(bench: Bench, core: Int, this_year: Int) -> Text {
   }
 }
 
+// The years that are missing between two neighboring layers, if there are any.
+pub fn lost_between(older: Int, newer: Int) -> Text? {
+  match newer - older {
+    1 => none
+    2 => "{older + 1} lost"
+    else => "{older + 1}–{((newer - 1) % 100).zero_pad(2)} lost"
+  }
+}
+
+expect lost_between(2004, 2005) is none
+expect lost_between(2004, 2006) == "2005 lost"
+expect lost_between(1998, 2002) == "1999–01 lost"
+
 pub fn score(comparisons: [Comparison]) -> Text {
   if comparisons.is_empty() { return "no overlap" }
   "{comparisons.count(it => it.is_match)} of {comparisons.size} match"

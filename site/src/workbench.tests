@@ -38,6 +38,14 @@ test "the chart has a bar for each year of the bridge, and none past the crust" 
   expect is_bar(bench_color(tab, 4.5, 105.0)) and not is_bar(bench_color(tab, 5.5, 105.0))
 }
 
+test "the flag stands over the sled, and follows it" {
+  tab = open_game()
+  red = TestColor { r: 229, g: 56, b: 59, a: 255 }
+  expect bench_color(tab, 32.5, 1.0) == red
+  slide_to(tab, "Sled core", 5)
+  expect bench_color(tab, 15.5, 1.0) == red and bench_color(tab, 32.5, 1.0) != red
+}
+
 test "the keys slide a core, and its score follows" {
   tab = open_game()
   expect score_of(tab, "Sled core") == "no overlap"

@@ -8,7 +8,8 @@ import ../rules/expedition { sled_core }
 import ./colors
 import ./ice
 import ./motion { Motion }
-import ./pen { Box, Pen, dot, fill_box, label, line, polygon, trace_rounded }
+import ./pen { Box, Pen, dot, fill_box, line, polygon }
+import ./ruler { Ruler }
 
 const chart_bottom = ruler_height + chart_height
 
@@ -19,9 +20,9 @@ fn Picture.left_of(self, column: Int) -> F64 { F64(column) * @column_width() }
 fn Picture.middle_of(self, column: Int) -> F64 { @left_of(column) + @column_width() / 2.0 }
 
 pub fn Picture.draw(self, pen: Pen, motion: Motion) {
-  @draw_ruler(pen)
+  @draw_grid(pen)
   @draw_comparisons(pen)
-  @draw_sled_flag(pen)
+  @ruler().draw(pen, lanes.top_of(@bench, sled_core))
   @draw_bridge_chart(pen, motion.bridge_length)
   for i, placed in @bench.pieces {
     box = @box_of(i, motion)
@@ -80,22 +81,6 @@ fn Picture.draw_comparisons(self, pen: Pen) {
   }
 }
 
-// The year that the sled lies under, which is in doubt until the bridge gets there.
-fn Picture.draw_sled_flag(self, pen: Pen) {
-  column = @bench.sled_in(sled_core) else return
-  x = @middle_of(column)
-  pen.set_line_dash([3.0, 4.0])
-  line(pen, [(x, 18.0), (x, lanes.top_of(@bench, sled_core))], colors.sled, 1.5)
-  pen.set_line_dash(List<F64>())
-
-  flag = Box { x: (x - 24.0).clamp(0.0, @width - 48.0), y: 0.0, width: 48.0, height: 18.0 }
-  trace_rounded(pen, flag, 5.0)
-  pen.fill_style = colors.sled
-  pen.fill()
-  doubt = if @bridge.sled_column is none { "?" } else { "" }
-  label(pen, "{@this_year - column}{doubt}", flag.middle_x(), 9.5, "#ffffff", size: 12)
-}
-
 fn draw_mark(pen: Pen, x: F64, y: F64, is_match: Bool) {
   if is_match {
     line(pen, [(x - 3.5, y), (x - 1.0, y + 3.0), (x + 3.5, y - 3.0)], colors.bridge, 2.0)
@@ -105,24 +90,21 @@ fn draw_mark(pen: Pen, x: F64, y: F64, is_match: Bool) {
   }
 }
 
-fn Picture.draw_ruler(self, pen: Pen) {
-  height = lanes.height(@bench)
-  for column in 0..@bench.columns {
-    year = @this_year - column
-    strip = Box { x: @left_of(column), y: ruler_height, width: @column_width(), height }
-    if column % 2 == 0 { fill_box(pen, strip, "#9cc8ff08") }
+fn Picture.ruler(self) -> Ruler {
+  Ruler {
+    this_year: @this_year,
+    columns: @bench.columns,
+    column_width: @column_width(),
+    sled_column: @bench.sled_in(sled_core) else panic("the sled isn't in its core"),
+    bridge: @bridge,
+  }
+}
 
-    color = if column < @bridge.length { colors.bridge } else { colors.faint_text }
-    x = strip.middle_x()
-    is_labeled = column == 0 or (year % 5 == 0 and 2 < column < @bench.columns - 1)
-    line(
-      pen,
-      [(x, ruler_height - if is_labeled { 8.0 } else { 3.0 }), (x, ruler_height)],
-      color,
-      1.0,
-    )
-    is_under_flag = @bench.sled_in(sled_core) is some(sled) and (@middle_of(sled) - x).abs() < 42.0
-    if is_labeled and not is_under_flag { label(pen, "{year}", max(x, 16.0), 9.0, color) }
+fn Picture.draw_grid(self, pen: Pen) {
+  height = lanes.height(@bench)
+  for column in 0..@bench.columns by 2 {
+    strip = Box { x: @left_of(column), y: ruler_height, width: @column_width(), height }
+    fill_box(pen, strip, "#9cc8ff08")
   }
 
   line(pen, [(0.0, chart_bottom), (@width, chart_bottom)], "#9cc8ff30", 1.0)

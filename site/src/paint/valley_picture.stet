@@ -7,6 +7,7 @@ import ../rules/glacier { Layer }
 import ../rules/survey { Survey }
 import ../rules/valley { Valley }
 import ../terrain { DepthScale, reach, surface }
+import ../words
 import ./colors
 import ./ice
 import ./pen { Box, Pen, fade, fill_box, label, line, stroke, trace_rounded }
@@ -128,14 +129,13 @@ fn ValleyPicture.draw_layers(self, pen: Pen, layers: [Layer], x: F64) {
 // A tag on each crust says which years it took.
 fn ValleyPicture.draw_lost_years(self, pen: Pen, layers: [Layer], x: F64) {
   for i in 1..layers.size {
-    (newest, oldest) = (@this_year - layers[i - 1].age - 1, @this_year - layers[i].age + 1)
-    if newest < oldest { continue }
+    tag = words.lost_between(@this_year - layers[i].age, @this_year - layers[i - 1].age)
+      else continue
     y = @scale.y_of(layers[i].stripe.top)
     trace_rounded(pen, Box { x: x - 40.0, y: y - 7.0, width: 80.0, height: 14.0 }, 7.0)
     pen.fill_style = "#07111fee"
     pen.fill()
-    span = if newest == oldest { "{oldest}" } else { "{oldest}–{(newest % 100).zero_pad(2)}" }
-    label(pen, "{span} lost", x, y + 0.5, colors.crust, size: 10)
+    label(pen, tag, x, y + 0.5, colors.crust, size: 10)
   }
 }
 

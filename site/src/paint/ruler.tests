@@ -1,0 +1,21 @@
+const unfinished = Bridge { is_tied: [], length: 5, sled_column: none }
+
+const ruler = Ruler {
+  this_year: 2027,
+  columns: 24,
+  column_width: 20.0,
+  sled_column: 18,
+  bridge: unfinished,
+}
+
+test "the ruler counts back from this year, and its labels keep clear of each other and the flag" {
+  labeled = List
+    .filled_by(24, column => column)
+    .filter_map(column => "{column}: {try ruler.label_of(column)}")
+  expect labeled == ["0: 2027", "7: 2020", "12: 2015", "22: 2005"]
+}
+
+test "the flag has the sled's year, with a question mark until it's bridged" {
+  expect ruler.flag() == "2009?"
+  expect Ruler { ..ruler, bridge: Bridge { ..unfinished, sled_column: 18 } }.flag() == "2009"
+}
