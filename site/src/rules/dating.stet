@@ -46,14 +46,14 @@ proof fn a_tie_never_lies(valley: Valley, known: Placed, placed: Placed, age: In
   from = max(known.start, placed.start)
   to = min(known.end(), placed.end())
   error = age - placed.start
+
+  // Wherever the two overlap, the year in that column is just like the one `error` years from it.
   prove every column in from..to {
     0 <= column < years.size
       and 0 <= column + error < years.size
       and years[column] == years[column + error]
       and years[column].ash == known.stripe_in(column).ash
   } by {
-    prove could_be_from(valley, known.stripe_in(column), column)
-    prove could_be_from(valley, placed.stripe_in(column), column + error)
     prove known.stripe_in(column).matches(placed.stripe_in(column))
   }
 
@@ -74,6 +74,7 @@ pub proof fn a_bridge_never_lies(valley: Valley, pieces: [Placed], ages: [Int]) 
   claim every link in find_links(pieces) { pieces[link].start == ages[link] }
   claim find_sled(pieces) is none or find_sled(pieces) == valley.sled_age
 
+  // Each link is right because the earlier one that it ties to is.
   links = find_links(pieces)
   prove every n in 0..links.size { pieces[links[n]].start == ages[links[n]] } by {
     prove every m in 0..n {
