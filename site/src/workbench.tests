@@ -38,6 +38,16 @@ test "the chart has a bar for each year of the bridge, and none past the crust" 
   expect is_bar(bench_color(tab, 4.5, 105.0)) and not is_bar(bench_color(tab, 5.5, 105.0))
 }
 
+test "the selected core's snowfalls are charted as a line" {
+  tab = open_game()
+
+  // The sled core begins with 14 and then 2, and the surface core has 8 in its third column.
+  expect is_snow(bench_color(tab, 22.5, 50.0)) and is_snow(bench_color(tab, 23.5, 101.0))
+  expect not is_snow(bench_color(tab, 2.5, 76.0))
+  tab.focus(handle("Surface core"))
+  expect is_snow(bench_color(tab, 2.5, 76.0)) and not is_snow(bench_color(tab, 22.5, 50.0))
+}
+
 test "the flag stands over the sled, and follows it" {
   tab = open_game()
   red = TestColor { r: 229, g: 56, b: 59, a: 255 }
@@ -119,4 +129,17 @@ test "a gap opens by up to three years, and closes again" {
     and is_snow(bench_color(tab, 12.5, first_lane))
   tab.click("Narrow gap 1 of Surface core")
   expect tab.texts(css("output")) == ["2"] and years_of(tab, "Surface core") == "2027 to 2016"
+}
+
+test "a gap above a tied piece moves the top of the core, and keeps the tie" {
+  set_time_limit(2m)
+  tab = open_game()
+  play.build_bridge(tab)
+
+  // This core has ages 10 to 12, a crust, and then ages 16 to 22.
+  play.drill(tab, "East", 90)
+  slide_to(tab, "Core 4", 13)
+  expect years_of(tab, "Core 4") == "2014 to 2005"
+  for _ in 0..3 { tab.click("Widen gap 1 of Core 4") }
+  expect years_of(tab, "Core 4") == "2017 to 2005" and score_of(tab, "Core 4") == "10 of 10 match"
 }

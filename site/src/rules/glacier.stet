@@ -16,7 +16,8 @@ pub type Glacier { pub readonly layers: List<Layer> }
         and @layers[upper].age < @layers[lower].age
     }
   }
-  // Years only ever go missing at a crust.
+  // Each layer lies right on the next, and years only ever go missing at a crust.
+  claim every i in 1..@layers.size { @layers[i].stripe.top == @layers[i - 1].stripe.bottom() }
   claim every upper in @layers {
     every lower in @layers {
       if lower.stripe.follows(upper.stripe) { lower.age == upper.age + 1 }
