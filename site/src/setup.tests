@@ -16,6 +16,16 @@ test "a new expedition clears the bench, the drill and a half-typed year" {
   expect tab.is_visible("Stuck? The lamp gives hints.")
 }
 
+// The other tests of the valleys run natively. This one's layers are in rules/atlas.tests.
+test "a friend's browser makes the valley that the number has always meant" {
+  tab = open_game()
+  play.set_out(tab, "Old hand", 7)
+  expect tab.name_of(css("#valley"))
+    == "West Glacier is 36.1 m deep, with ash at 8.1 m, 16.3 m, 22.8 m, 30.4 m, and the sled at "
+      + "30.3 m. East Glacier is 36.5 m deep, with ash at 14.4 m, 24.7 m, 30.5 m."
+  expect tab.is_visible("10 cores left · par 5")
+}
+
 test "the dialog warns of work that would be lost, and Cancel keeps it" {
   tab = open_game()
   tab.click("New expedition")
