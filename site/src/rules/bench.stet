@@ -31,10 +31,16 @@ pub type Bench {
   claim every lower in 0..@pieces.size {
     every upper in 0..lower { are_in_order(@pieces[upper], @pieces[lower]) }
   }
+  // A core's pieces are listed together, with a gap of 0 to 3 years between each and the next.
+  claim every lower in 0..@pieces.size {
+    every upper in 0..lower { @pieces[upper].core <= @pieces[lower].core }
+  }
+  claim every i in 1..@pieces.size {
+    if @pieces[i - 1].core == @pieces[i].core { 0 <= @pieces[i].start - @pieces[i - 1].end() <= 3 }
+  }
 
-fn is_on_bench(placed: Placed, columns: Int) -> Bool {
-  0 <= placed.start
-    and placed.end() <= columns
+fn is_on_bench(placed: Placed, columns: Size) -> Bool {
+  0 <= placed.start <= columns - placed.piece.size()
     and (placed.start == 0 or not placed.piece.is_from_surface())
 }
 
@@ -42,16 +48,22 @@ fn are_in_order(upper: Placed, lower: Placed) -> Bool {
   upper.core != lower.core or upper.end() <= lower.start
 }
 
-fn is_legal(pieces: [Placed], columns: Int) -> Bool {
+fn are_near(upper: Placed, lower: Placed) -> Bool {
+  upper.core != lower.core or lower.start - upper.end() <= longest_melt
+}
+
+fn is_legal(pieces: [Placed], columns: Size) -> Bool {
   claim result
     == ((every placed in pieces { is_on_bench(placed, columns) })
-      and every lower in 0..pieces.size {
+      and (every lower in 0..pieces.size {
         every upper in 0..lower { are_in_order(pieces[upper], pieces[lower]) }
       })
+      and every i in 1..pieces.size { are_near(pieces[i - 1], pieces[i]) })
 
   for lower, placed in pieces {
     if not is_on_bench(placed, columns) { return false }
     if not pieces[..lower].all(upper => are_in_order(upper, placed)) { return false }
+    if lower > 0 and not are_near(pieces[lower - 1], placed) { return false }
   }
 
   true
@@ -88,7 +100,7 @@ pub fn Bench.arrange(edit self, starts: [Int]) -> Bool {
   claim @spots == old @spots and @ice() == old @ice()
   claim if result { @starts() == starts } else { identical(self, old self) }
 
-  if starts.size != @pieces.size or starts.any(start => start > @columns) { return false }
+  if starts.size != @pieces.size { return false }
   moved = List.filled_by(starts.size, i => Placed { ..@pieces[i], start: starts[i] })
   if not is_legal(moved, @columns) { return false }
   @pieces = moved

@@ -52,6 +52,17 @@ test "a layout that breaks a rule is refused" {
   expect not bench.arrange([0, 2])
 }
 
+test "a layout can't have a gap that − and + couldn't reach" {
+  var bench = two_cores(6)
+  expect bench.arrange([0, 5, 6, 11, 15])
+  expect not bench.arrange([0, 6, 6, 8, 9])
+  expect not bench.arrange([0, 2, 6, 12, 13])
+  expect not bench.arrange([0, 2, 6, 8, 13])
+
+  // The space between two cores isn't a gap.
+  expect bench.arrange([0, 2, 15, 17, 18])
+}
+
 type Move = slide(Bool, i8) | widen(u8, Part) | narrow(u8, Part)
 
 test "every move that the bench offers is one that it accepts" (moves: List<Move>) {

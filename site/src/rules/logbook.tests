@@ -30,6 +30,9 @@ test "a logbook with a move that's against the rules is refused" {
   fresh = Logbook.of(Expedition(:novice, 1, 2026))
   expect fresh.replay() is not none
   expect Logbook { ..fresh, starts: [1, 6, 22] }.replay() is none
+  expect Logbook { ..fresh, starts: [0, 8, 22] }.replay() is not none
+  expect Logbook { ..fresh, starts: [0, 9, 22] }.replay() is none
+  expect Logbook { ..fresh, starts: [0, 15, 22] }.replay() is none
   expect Logbook { ..fresh, starts: [] }.replay() is none
   expect Logbook { ..fresh, drilled: [Spot { side: :west, top: 9000 }] }.replay() is none
 }

@@ -26,17 +26,31 @@ pub fn Summer.fate_on(self, side: Side) -> Fate {
   }
 }
 
+// Of any four summers in a row, one is cool.
+pub spec fn has_no_long_spell(summers: [Summer]) -> Bool {
+  every age in 3..summers.size {
+    summers[age - 3] == :cool
+      or summers[age - 2] == :cool
+      or summers[age - 1] == :cool
+      or summers[age] == :cool
+  }
+}
+
 // Gives a summer for each age. Between warm spells, and just above the sled, both glaciers share
 // enough unbroken years to be matched.
 pub fn plan(length: Size, sled_age: Int, edit rng: Rng) -> List<Summer> {
   require telling_run <= sled_age < length
   claim result.size == length and result[0] == :cool and result[sled_age] == :cool
+  claim has_no_long_spell(result)
 
   var summers = List.filled(length, Summer.cool)
   var side: Side = if rng.chance(0.5) { :west } else { :east }
   var age = telling_run + rng.between(1, 2)
   var spells = 0
   while age <= sled_age - telling_run {
+    invariant has_no_long_spell(summers)
+    invariant every older in age - 1..length { summers[older] == :cool }
+
     // The first two spells always take years, one from each glacier.
     room = sled_age - telling_run + 1 - age
     lost = if spells < 2 or rng.chance(0.8) { rng.between(1, min(longest_melt, room)) } else { 0 }

@@ -20,6 +20,10 @@ pub type Valley {
   claim @west.records(@history.years, @sled_age) and @east.records(@history.years, @sled_age)
   // Each year back to the sled survives in at least one glacier.
   claim every age in 0..=@sled_age { @west.has_year(age) or @east.has_year(age) }
+  // Of any four years in a row, both glaciers have one. So a gap of three is always enough.
+  claim every first in 0..@history.years.size - 3 {
+    any age in first..first + 4 { @west.has_year(age) and @east.has_year(age) }
+  }
   // The sled is there to be found.
   claim @glacier(@sled_side).layers.any(layer => layer.stripe.has_sled)
 
