@@ -13,7 +13,7 @@ pub view Lane(bench: Bench, core: Int) {
   live start = bench.start_of(core)
   live end = bench.end_of(core)
   live is_labeled_before = @start > bench.columns - @end
-  live score = game.bridge.compare(bench.pieces, core)
+  live score = game.bridge.compare(bench, core)
 
   <div
     class="lane"

@@ -67,7 +67,7 @@ fn Picture.draw_gap(self, pen: Pen, upper: Box, lower: Box) {
 // A beam of color joins each stripe of the selected core to the bar that it's compared with.
 fn Picture.draw_comparisons(self, pen: Pen) {
   bottom = lanes.top_of(@bench, @selected)
-  for Comparison { column, is_match } in @bridge.compare(@bench.pieces, @selected) {
+  for Comparison { column, is_match } in @bridge.compare(@bench, @selected) {
     color = if is_match { colors.bridge } else { colors.clash }
     beam = Box {
       x: @left_of(column) + 1.0,

@@ -88,12 +88,55 @@ pub fn Bridge.stripe_at(self, pieces: [Placed], column: Int, without_core: Int? 
 
 pub data Comparison { column: Int, is_match: Bool }
 
+spec fn Bridge.has_other_in(self, bench: Bench, core: Int, column: Int) -> Bool {
+  any i, other in bench.pieces {
+    @is_tied.get(i) == true and other.core != core and other.covers(column)
+  }
+}
+
+pub spec fn Bridge.bears_out(self, bench: Bench, core: Int, comparison: Comparison) -> Bool {
+  column = comparison.column
+  any own in bench.pieces {
+    any i, other in bench.pieces {
+      own.core == core
+        and own.covers(column)
+        and @is_tied.get(i) == true
+        and other.core != core
+        and other.covers(column)
+        and comparison.is_match == own.stripe_in(column).matches(other.stripe_in(column))
+    }
+  }
+}
+
 // A core's match score is a comparison for each of its stripes that lies beside the bridge.
-pub fn Bridge.compare(self, pieces: [Placed], core: Int) -> List<Comparison> {
+pub fn Bridge.compare(self, bench: Bench, core: Int) -> List<Comparison> {
+  // Each one says whether a stripe of this core matches a tied stripe of another, in its column.
+  claim every it in result { @bears_out(bench, core, it) }
+
+  // No such stripe is left out, and none is counted twice.
+  claim every own in bench.pieces {
+    every column in own.start..own.end() {
+      if own.core == core and @has_other_in(bench, core, column) {
+        any it in result { it.column == column }
+      }
+    }
+  }
+
+  claim every n in 1..result.size { result[n - 1].column < result[n].column }
+
+  pieces = bench.pieces
   var comparisons = List<Comparison>()
-  for placed in pieces {
+  for done, placed in pieces {
+    invariant every later in done..pieces.size {
+      if pieces[later].core == core {
+        every it in comparisons { it.column < pieces[later].start }
+      }
+    }
+
     if placed.core != core { continue }
     for column in placed.start..placed.end() {
+      invariant every it in comparisons { it.column < column }
+
       other = @stripe_at(pieces, column, without_core: core) else continue
       comparisons.push(Comparison { column, is_match: placed.stripe_in(column).matches(other) })
     }

@@ -44,13 +44,13 @@ test "the bridge runs through cores in any order, and only from the surface" {
 }
 
 test "a core is scored against the bridge, and not against itself or a loose core" {
-  pieces = bench_of([(surface, 0, 0), ("8 5 |2r 14", 30, 3), ("14 14 14", 60, 7)]).pieces
-  bridge = Bridge.of(pieces)
+  bench = bench_of([(surface, 0, 0), ("8 5 |2r 14", 30, 3), ("14 14 14", 60, 7)])
+  bridge = Bridge.of(bench.pieces)
   expect bridge.is_tied == [true, false, true, false]
-  expect bridge.compare(pieces, 1).map(it => (it.column, it.is_match))
+  expect bridge.compare(bench, 1).map(it => (it.column, it.is_match))
     == [(3, true), (4, false), (5, true)]
-  expect bridge.compare(pieces, 0).map(it => (it.column, it.is_match)) == [(5, true)]
-  expect bridge.compare(pieces, 2).is_empty()
+  expect bridge.compare(bench, 0).map(it => (it.column, it.is_match)) == [(5, true)]
+  expect bridge.compare(bench, 2).is_empty()
 }
 
 test "a gap moves the part of a core that isn't tied" {

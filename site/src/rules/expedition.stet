@@ -128,3 +128,23 @@ pub proof fn the_bridge_shows_true_years(expedition: Expedition) {
 
   a_bridge_never_lies(expedition.valley, expedition.bench.pieces, expedition.true_starts)
 }
+
+// A player who has put a core where it belongs is never told that it clashes.
+pub proof fn a_true_place_scores_in_full(expedition: Expedition, shown: Bridge, core: Int) {
+  require shown == expedition.bridge()
+  require every i, placed in expedition.bench.pieces {
+    placed.core != core or placed.start == expedition.true_starts[i]
+  }
+
+  claim every it in shown.compare(expedition.bench, core) { it.is_match }
+
+  the_bridge_shows_true_years(expedition)
+  pieces = expedition.bench.pieces
+  prove every i, placed in pieces {
+    if placed.core == core or shown.is_tied[i] {
+      every column in placed.start..placed.end() {
+        expedition.valley.history.years[column].could_leave(placed.stripe_in(column))
+      }
+    }
+  }
+}
