@@ -79,6 +79,7 @@ pub fn Bench.starts(self) -> List<Int> { @pieces.map(placed => placed.start) }
 // Lays a new core with no gaps, as near to a column as it fits.
 pub fn Bench.lay(edit self, spot: Spot, pieces: [Piece], near: Int) {
   claim @spots == old @spots + [spot] and @ice() == old @ice() + pieces
+  claim @pieces.starts_with(old @pieces)
 
   length = pieces.sum(piece => piece.size())
   var start = if spot.top == 0 { 0 } else { near.clamp(0, @columns - length) }

@@ -32,8 +32,24 @@ pub type Expedition {
 }
   claim @true_starts.size == @bench.ice().size
   claim every i, piece in @bench.ice() { belongs_at(@valley, piece, @true_starts[i]) }
+  // No more cores are drilled than the level allows, and no hole is drilled twice.
+  claim @bench.spots.size <= 2 + @par + @level.spare_cores
+  claim every later in 0..@bench.spots.size {
+    every earlier in 0..later { @bench.spots[earlier] != @bench.spots[later] }
+  }
+  // Nothing at all changes once a year is named.
+  claim every method { old @answer is none or identical(self, old self) }
+  // Until then, the puzzle stays the same one, and a core that's been drilled stays spent.
+  claim every method {
+    (@level, @number, @this_year, @par) == (old @level, old @number, old @this_year, old @par)
+      and @valley == old @valley
+      and @bench.spots.starts_with(old @bench.spots)
+  }
 
 pub fn Expedition.new(level: Level, number: ValleyNumber, this_year: CalendarYear) -> Expedition {
+  claim (result.level, result.number, result.this_year) == (level, number, this_year)
+  claim result.answer is none and result.cores_left() == result.par + level.spare_cores
+
   valley = Valley(level, number)
   spots = valley.opening_spots()
   var expedition = Expedition {
@@ -53,8 +69,11 @@ pub fn Expedition.new(level: Level, number: ValleyNumber, this_year: CalendarYea
 }
 
 fn Expedition.bring_up(edit self, spot: Spot, column: Int) {
+  proved require not @is_over() and @cores_left() > 0 and not @bench.spots.has(spot)
+
   // What reaches the bench is cut from the stripes alone, with their ages left behind.
   claim @bench.ice() == old @bench.ice() + core.cut(@valley.glacier(spot.side).stripes(), spot)
+  claim @bench.pieces.starts_with(old @bench.pieces)
 
   pieces = core.cut(@valley.glacier(spot.side).stripes(), spot)
   var ages = List<Int>()
@@ -75,6 +94,12 @@ pub fn Expedition.cores_left(self) -> Int { @core_limit() - @cores_drilled() }
 
 // Why a core can't be taken at this spot, or none if it can.
 pub fn Expedition.refusal_at(self, spot: Spot) -> Refusal? {
+  claim (result is none)
+    == (@answer is none
+      and @bench.spots.size < 2 + @par + @level.spare_cores
+      and not @bench.spots.has(spot)
+      and @survey(spot.side).spots().has(spot))
+
   if @is_over() { return :is_over }
   if @cores_left() <= 0 { return :no_cores_left }
   if @bench.spots.has(spot) { return :already_drilled }
@@ -86,6 +111,7 @@ pub fn Expedition.refusal_at(self, spot: Spot) -> Refusal? {
 pub fn Expedition.drill(edit self, spot: Spot) -> Bool {
   claim result == (old @refusal_at(spot) is none)
   claim if result { @bench.spots == old @bench.spots + [spot] } else { identical(self, old self) }
+  claim @bench.pieces.starts_with(old @bench.pieces) and @answer == old @answer
 
   if @refusal_at(spot) is not none { return false }
   @bring_up(spot, @bridge().length)
@@ -94,13 +120,15 @@ pub fn Expedition.drill(edit self, spot: Spot) -> Bool {
 
 pub fn Expedition.arrange(edit self, starts: [Int]) -> Bool {
   claim if old @is_over() { identical(self, old self) }
+  claim if result { @bench.starts() == starts } else { identical(self, old self) }
+  claim @bench.spots == old @bench.spots and @answer == old @answer
 
   not @is_over() and @bench.arrange(starts)
 }
 
 // There's only one try.
 pub fn Expedition.name_year(edit self, year: CalendarYear) {
-  claim @answer == (old @answer else year)
+  claim @answer == (old @answer else year) and @bench == old @bench
 
   if not @is_over() { @answer = year }
 }
