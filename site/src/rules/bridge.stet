@@ -48,6 +48,12 @@ fn next_link(pieces: [Placed], links: [Int]) -> Int? {
 
 // The sled's column, once the bridge reaches it.
 pub fn find_sled(pieces: [Placed]) -> Int? {
+  claim (result is not none) == any link in find_links(pieces) {
+    any stripe in pieces[link].piece.stripes { stripe.has_sled }
+  }
+
+  claim result is none or any link in find_links(pieces) { pieces[link].sled_column() == result }
+
   for link in find_links(pieces) {
     if pieces[link].sled_column() is some(column) { return column }
   }
@@ -66,6 +72,9 @@ pub data Bridge {
 pub fn Bridge.of(pieces: [Placed]) -> Bridge {
   claim result.is_tied.size == pieces.size and result.sled_column == find_sled(pieces)
   claim every i, is_tied in result.is_tied { is_tied == find_links(pieces).has(i) }
+  claim every i, placed in pieces { not result.is_tied[i] or placed.end() <= result.length }
+  claim result.length == 0
+    or any i, placed in pieces { result.is_tied[i] and placed.end() == result.length }
 
   links = find_links(pieces)
   Bridge {

@@ -133,11 +133,20 @@ pub fn Expedition.name_year(edit self, year: CalendarYear) {
   if not @is_over() { @answer = year }
 }
 
+// The calendar year of the layer that holds the sled. Only a claim can ask for it.
+pub spec fn Expedition.sled_year(self) -> Int { @this_year - @valley.sled_age }
+
 // `bench` has the player's cores at their true years.
 pub data Truth { valley: Valley, bench: Bench, sled_year: Int }
 
 pub fn Expedition.truth(self) -> Truth? {
   claim (result is none) == (@answer is none)
+  claim if result is some(truth) {
+    truth.sled_year == @sled_year()
+      and truth.valley == @valley
+      and truth.bench.ice() == @bench.ice()
+      and truth.bench.starts() == @true_starts
+  }
 
   if not @is_over() { return none }
   var bench = @bench
@@ -153,6 +162,9 @@ pub proof fn the_bridge_shows_true_years(expedition: Expedition) {
   }
 
   claim shown.sled_column is none or shown.sled_column == expedition.valley.sled_age
+  claim if shown.sled_column is some(column) {
+    expedition.year_of(column) == expedition.sled_year()
+  }
 
   a_bridge_never_lies(expedition.valley, expedition.bench.pieces, expedition.true_starts)
 }
