@@ -11,7 +11,7 @@ limits site
 
   // So could any code that played on in a copy of the expedition, or in a logbook of its own.
   only site/src/game, site/src/rules/logbook may use site/src/rules/expedition.Expedition.new
-  only site/src/game, site/src/rules/logbook may use site/src/rules/expedition.Expedition.drill
+  only site/src/game, site/src/rules/logbook, site/src/rules/secrecy may use site/src/rules/expedition.Expedition.drill
   only site/src/game, site/src/rules/logbook may use site/src/rules/expedition.Expedition.name_year
   only site/src/game may use site/src/rules/logbook.Logbook.replay
 

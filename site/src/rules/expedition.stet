@@ -2,7 +2,7 @@
 // the rest of the page can only see the bench and the radar survey.
 import ./bench { Bench }
 import ./bridge { Bridge }
-import ./core { Spot }
+import ./core { Piece, Spot }
 import ./dating { a_bridge_never_lies, belongs_at, true_age }
 import ./level { Level }
 import ./par
@@ -68,11 +68,23 @@ pub fn Expedition.new(level: Level, number: ValleyNumber, this_year: CalendarYea
   expedition
 }
 
+// The core that the drill would bring up at a spot. Only a claim can ask for it.
+pub spec fn Expedition.core_at(self, spot: Spot) -> [Piece] {
+  core.cut(@valley.glacier(spot.side).stripes(), spot)
+}
+
+// `Bench.lay`, in a form that a claim can call.
+fn laid(take bench: Bench, spot: Spot, pieces: [Piece], near: Int) -> Bench {
+  bench.lay(spot, pieces, near)
+  bench
+}
+
 fn Expedition.bring_up(edit self, spot: Spot, column: Int) {
   proved require not @is_over() and @cores_left() > 0 and not @bench.spots.has(spot)
 
   // What reaches the bench is cut from the stripes alone, with their ages left behind.
   claim @bench.ice() == old @bench.ice() + core.cut(@valley.glacier(spot.side).stripes(), spot)
+  claim @bench == laid(old @bench, spot, old @core_at(spot), column)
   claim @bench.pieces.starts_with(old @bench.pieces)
 
   pieces = core.cut(@valley.glacier(spot.side).stripes(), spot)
@@ -82,7 +94,12 @@ fn Expedition.bring_up(edit self, spot: Spot, column: Int) {
   @true_starts.extend(ages)
 }
 
-pub fn Expedition.survey(self, side: Side) -> Survey { @valley.survey(side) }
+pub fn Expedition.survey(self, side: Side) -> Survey {
+  claim result == Survey.of(side, @valley.glacier(side).stripes())
+
+  @valley.survey(side)
+}
+
 pub fn Expedition.surveys(self) -> List<Survey> { Side.all.map(side => @survey(side)) }
 pub fn Expedition.bridge(self) -> Bridge { Bridge.of(@bench.pieces) }
 pub fn Expedition.is_over(self) -> Bool { @answer is not none }
@@ -112,6 +129,9 @@ pub fn Expedition.drill(edit self, spot: Spot) -> Bool {
   claim result == (old @refusal_at(spot) is none)
   claim if result { @bench.spots == old @bench.spots + [spot] } else { identical(self, old self) }
   claim @bench.pieces.starts_with(old @bench.pieces) and @answer == old @answer
+  claim if result {
+    @bench == laid(old @bench, spot, old @core_at(spot), old @bridge().length)
+  }
 
   if @refusal_at(spot) is not none { return false }
   @bring_up(spot, @bridge().length)

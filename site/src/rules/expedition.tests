@@ -57,3 +57,8 @@ test "the first answer ends the expedition, and shows the truth" {
   expect expedition.refusal_at(Spot { side: :east, top: 5 }) == :is_over
   expect not expedition.arrange(expedition.bench.with_core_at(sled_core, 3))
 }
+
+// The first season, opened with the same two cores in a valley whose sled is a year older.
+pub fn with_older_sled() -> Expedition {
+  Expedition { ..first_season(), valley: valley.older_twin(), true_starts: [0, 7, 19] }
+}

@@ -1,0 +1,56 @@
+// The proof that play depends only on the ice that the player has seen, and never on its dates.
+import ./advice { advise }
+import ./core { Spot }
+import ./expedition { Expedition }
+import ./summers { Side }
+import ./verdict { Verdict }
+
+// Two expeditions under way, with the same bench, radar and par. Their valleys can differ in every
+// other way: in the ice that hasn't been drilled, the years of each layer and the age of the sled.
+pub spec fn look_alike(a: Expedition, b: Expedition) -> Bool {
+  a.answer is none
+    and b.answer is none
+    and (a.level, a.this_year, a.par) == (b.level, b.this_year, b.par)
+    and identical(a.bench, b.bench)
+    and every side: Side { identical(a.survey(side), b.survey(side)) }
+}
+
+pub proof fn the_same_ice_is_told_the_same(
+  a: Expedition,
+  b: Expedition,
+  core: Int,
+  column: Int,
+  spot: Spot,
+) {
+  require look_alike(a, b)
+  claim a.bridge() == b.bridge()
+  claim a.bridge().compare(a.bench, core) == b.bridge().compare(b.bench, core)
+  claim advise(a.bench, a.bridge(), a.surveys()) == advise(b.bench, b.bridge(), b.surveys())
+  claim a.year_of(column) == b.year_of(column)
+  claim if a.refusal_at(spot) returns one and b.refusal_at(spot) returns other { one == other }
+  claim (a.cores_drilled(), a.cores_left(), a.core_limit())
+    == (b.cores_drilled(), b.cores_left(), b.core_limit())
+  claim a.truth() is none and Verdict.of(a) is none
+}
+
+pub proof fn the_same_layout_is_taken_alike(a: Expedition, b: Expedition, starts: [Int]) {
+  require look_alike(a, b)
+  claim look_alike(arranged(a, starts), arranged(b, starts))
+}
+
+pub proof fn the_same_core_arrives_alike(a: Expedition, b: Expedition, spot: Spot) {
+  require look_alike(a, b) and identical(a.core_at(spot), b.core_at(spot))
+  claim if drilled(a, spot) returns one and drilled(b, spot) returns other {
+    look_alike(one, other)
+  }
+}
+
+fn arranged(take expedition: Expedition, starts: [Int]) -> Expedition {
+  _ = expedition.arrange(starts)
+  expedition
+}
+
+fn drilled(take expedition: Expedition, spot: Spot) -> Expedition {
+  _ = expedition.drill(spot)
+  expedition
+}
