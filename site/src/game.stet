@@ -71,7 +71,7 @@ pub fn slide(core: Int, column: Int) {
 
 // The layout with the gap above a piece changed by some years, if that's possible.
 pub fn with_gap_changed(piece: Int, years: Int) -> List<Int>? {
-  @current.bench.with_gap_changed(piece, years, @bridge.loose_part(@current.bench, piece))
+  @bridge.with_gap_changed(@current.bench, piece, years)
 }
 
 pub fn change_gap(piece: Int, years: Int) {

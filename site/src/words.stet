@@ -79,6 +79,7 @@ pub fn hint(advice: Advice, bench: Bench, has_cores_left: Bool) -> Text {
     :name_the_year => "Read its year off the ruler, and name it."
     :slide(piece, _) => "{core_name(bench.pieces[piece].core)} fits somewhere. Drag it until four stripes in a row match, or a band of ash does."
     :change_gap(piece, _) => "{core_name(bench.pieces[piece].core)} may be missing years at a yellow melt crust. Use − and + until its stripes match on both sides."
+    :close_gaps(piece) => "{core_name(bench.pieces[piece].core)} fits somewhere, but its gaps are too wide for it to get there. Use − to close them."
     :drill(..) if not has_cores_left => "The cores have run out, so you'll have to guess the rest."
     :drill(from, spot) if from != spot.side => "It stops at a melt crust in {from.title} Glacier, where years may be missing. Drill {spot.side.title} from {start(spot)} to get across."
     :drill(_, spot) =>

@@ -14,6 +14,8 @@ pub type Advice =
   // A piece could join the bridge at this column, by sliding its core or by changing a gap.
   | slide(piece: Int, column: Int)
   | change_gap(piece: Int, column: Int)
+  // A piece could join it, but its core's gaps make that too long to slide there.
+  | close_gaps(piece: Int)
   // The bridge ends in `from`, and a core at this spot should carry it on.
   | drill(from: Side, spot: Spot)
 
@@ -25,10 +27,20 @@ pub fn advise(bench: Bench, bridge: Bridge, surveys: [Survey]) -> Advice {
     column = useful_column(bench, bridge, placed) else continue
     is_core_tied =
       bridge.is_tied[bench.top_piece(placed.core)..bench.bottom_piece(placed.core) + 1].has(true)
-    return if is_core_tied { :change_gap(piece, column) } else { :slide(piece, column) }
+    if is_core_tied { return :change_gap(piece, column) }
+    return if can_slide_to(bench, placed, column) {
+      :slide(piece, column)
+    } else {
+      :close_gaps(piece)
+    }
   }
 
   where_to_drill(bench, bridge, surveys)
+}
+
+fn can_slide_to(bench: Bench, placed: Placed, column: Int) -> Bool {
+  by = column - placed.start
+  bench.start_of(placed.core) + by >= 0 and bench.end_of(placed.core) + by <= bench.columns
 }
 
 fn tied_pieces(bench: Bench, bridge: Bridge) -> List<Int> {

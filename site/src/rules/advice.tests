@@ -1,4 +1,4 @@
-import ./bench { Part }
+import random
 import ./expedition { Expedition }
 import ./level { Level }
 import ./samples { bench_of }
@@ -24,34 +24,66 @@ test "a loose piece is pointed out only if it would reach the bridge's end or th
   expect advice_for([surface, ("8r 5*", 40, 5)]) == :name_the_year
 }
 
-// Moves a piece to a column with the moves that a player has.
-fn fit_by_gaps(edit expedition: Expedition, piece: Int, column: Int) {
-  core = expedition.bench.pieces[piece].core
-  is_below_tie = expedition.bridge().is_tied[expedition.bench.top_piece(core)..piece].has(true)
-  var gap = if is_below_tie { piece } else { piece + 1 }
-  while expedition.bench.pieces[piece].start != column {
-    part: Part = if is_below_tie { :lower } else { :upper }
-    if expedition.bench.with_gap_changed(gap, 1, part) is some(starts) {
-      expect expedition.arrange(starts)
-    } else {
-      gap += if is_below_tie { -1 } else { 1 }
-    }
-  }
+test "a core that its gaps keep from sliding into place has them closed first" {
+  var bench = bench_of([("14 11 5 14 2 8r", 0, 0), ("2 |2 |8r 5", 40, 9)])
+  expect bench.arrange([0, 9, 13, 14])
+  expect advise(bench, Bridge.of(bench.pieces), []) == :slide(3, 5)
+  expect bench.arrange([0, 9, 13, 15])
+  expect advise(bench, Bridge.of(bench.pieces), []) == :close_gaps(3)
 }
 
-// Plays by the advice alone, and says whether that reached the sled before the cores ran out.
-fn is_won_by_advice(level: Level, number: ValleyNumber) -> Bool {
-  var expedition = Expedition(level, number, 2026)
+fn has_joined(piece: Int, before: Bridge, after: Bridge) -> Bool {
+  after.is_tied[piece] and after.length >= before.length
+}
+
+// The layouts that one press of − or + on a piece's core can give.
+fn presses(bench: Bench, bridge: Bridge, piece: Int, years: Int) -> List<List<Int>> {
+  core = bench.pieces[piece].core
+  var layouts = List<List<Int>>()
+  for gap in bench.top_piece(core) + 1..=bench.bottom_piece(core) {
+    layouts.push(bridge.with_gap_changed(bench, gap, years) else continue)
+  }
+
+  layouts
+}
+
+// Tries the − and + buttons of a piece's core, in every order, until the piece joins the bridge.
+fn fitted_by_gaps(bench: Bench, before: Bridge, piece: Int) -> List<Int>? {
+  var trial = copy bench, layouts: List<List<Int>> = [bench.starts()], tried = 0
+  while tried < layouts.size {
+    expect trial.arrange(layouts[tried])
+    bridge = Bridge.of(trial.pieces)
+    if has_joined(piece, before, bridge) { return trial.starts() }
+    for starts in presses(trial, bridge, piece, 1) + presses(trial, bridge, piece, -1) {
+      if not layouts.has(starts) { layouts.push(starts) }
+    }
+
+    tried += 1
+  }
+
+  none
+}
+
+// Plays by the advice alone, with the moves that the page has. It's true if every hint could be
+// carried out, and they reached the sled before the cores ran out.
+fn is_won_by_advice(take expedition: Expedition) -> Bool {
   for _ in 0..100 {
-    match advise(expedition.bench, expedition.bridge(), expedition.surveys()) {
-      :name_the_year => return true
+    bench = copy expedition.bench
+    bridge = expedition.bridge()
+    match advise(bench, bridge, expedition.surveys()) {
+      :name_the_year => return bridge.sled_column is not none
       :slide(piece, column) => {
-        bench = expedition.bench
         core = bench.pieces[piece].core
         start = bench.start_of(core) + column - bench.pieces[piece].start
         expect expedition.arrange(bench.with_core_at(core, start))
+        if not has_joined(piece, bridge, expedition.bridge()) { return false }
       }
-      :change_gap(piece, column) => fit_by_gaps(edit expedition, piece, column)
+      :change_gap(piece, _) => {
+        expect expedition.arrange(fitted_by_gaps(bench, bridge, piece) else return false)
+      }
+      :close_gaps(piece) => {
+        expect expedition.arrange(presses(bench, bridge, piece, -1).first() else return false)
+      }
       :drill(_, spot) => if not expedition.drill(spot) { return false }
     }
   }
@@ -62,6 +94,45 @@ fn is_won_by_advice(level: Level, number: ValleyNumber) -> Bool {
 test "in every valley, a player who can't see the dates has enough cores" {
   set_time_limit(5m)
   for level in Level.all {
-    for number in 1..=9999 { expect is_won_by_advice(level, number) }
+    for number in 1..=9999 { expect is_won_by_advice(Expedition(level, number, 2026)) }
+  }
+}
+
+// An expedition after some cores drilled at random, and some slides and presses of +. The cores are
+// given back, since no hint can make up for having wasted them all.
+fn muddled(level: Level, number: ValleyNumber, seed: Int) -> Expedition {
+  var game = Expedition(level, number, 2026), rng = random.new(seed)
+  for _ in 0..rng.between(0, game.core_limit()) {
+    spots = game.survey(Side.all[rng.below(2)]).spots()
+    _ = game.drill(spots[rng.below(spots.size)])
+  }
+
+  for _ in 0..rng.below(40) {
+    bench = game.bench
+    starts = if rng.chance(0.3) {
+      bench.with_core_at(rng.below(bench.spots.size), rng.below(bench.columns))
+    } else {
+      game.bridge().with_gap_changed(bench, rng.below(bench.pieces.size), 1) else continue
+    }
+
+    expect game.arrange(starts)
+  }
+
+  expedition.refunded(game)
+}
+
+test "the hints lead out of any muddle of stray cores and wrong gaps" (
+  level: Level,
+  number: ValleyNumber,
+  seed: u32,
+) {
+  expect is_won_by_advice(muddled(level, number, seed))
+}
+
+// A hint that couldn't be carried out once turned up in only one muddle of some three hundred.
+test "the hints lead out of a muddle in every fifth valley" {
+  set_time_limit(5m)
+  for level in Level.all {
+    for number in 1..=9999 by 5 { expect is_won_by_advice(muddled(level, number, number)) }
   }
 }

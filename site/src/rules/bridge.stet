@@ -161,3 +161,8 @@ pub fn Bridge.loose_part(self, bench: Bench, piece: Int) -> Part {
   is_lower_tied = @is_tied[piece..bench.bottom_piece(core) + 1].has(true)
   if is_lower_tied and not is_upper_tied { :upper } else { :lower }
 }
+
+// What − and + do: the starts with the gap above a piece changed by some years, if that's possible.
+pub fn Bridge.with_gap_changed(self, bench: Bench, piece: Int, years: Int) -> List<Int>? {
+  bench.with_gap_changed(piece, years, @loose_part(bench, piece))
+}

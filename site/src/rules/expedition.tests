@@ -62,3 +62,8 @@ test "the first answer ends the expedition, and shows the truth" {
 pub fn with_older_sled() -> Expedition {
   Expedition { ..first_season(), valley: valley.older_twin(), true_starts: [0, 7, 19] }
 }
+
+// Gives back the cores that have been drilled so far, and leaves them on the bench.
+pub fn refunded(expedition: Expedition) -> Expedition {
+  Expedition { ..expedition, par: expedition.par + expedition.cores_drilled() }
+}
