@@ -157,6 +157,9 @@ pub type Part = upper | lower
 // The starts with the gap above a piece made wider or narrower, or none if it can't be. If the part
 // that should move is stuck, the other one does.
 pub fn Bench.with_gap_changed(self, piece: Int, by: Int, moving: Part) -> List<Int>? {
+  // A gap that's open can always be narrowed.
+  claim if by == -1 and (@gap_above(piece) else 0) > 0 { result is not none }
+
   gap = try @gap_above(piece)
   if not (0 <= gap + by <= longest_melt) { return none }
 

@@ -35,14 +35,30 @@ pub fn Piece.top(self) -> Int { @stripes[0].top }
 pub fn Piece.bottom(self) -> Int { @stripes[@stripes.size - 1].bottom() }
 pub fn Piece.is_from_surface(self) -> Bool { @top() == 0 }
 
+spec fn joined(pieces: [Piece]) -> [Stripe] { pieces.flat_map(piece => piece.stripes) }
+
+spec fn in_barrel(stripes: [Stripe], spot: Spot) -> [Stripe] {
+  stripes.filter(it => spot.top <= it.top and it.top + it.thickness <= spot.top + 100)
+}
+
 // Gives the core at this spot of a glacier that has these stripes.
 pub fn cut(stripes: [Stripe], spot: Spot) -> List<Piece> {
   claim every piece in result {
     every stripe in piece.stripes { stripes.has(stripe) }
   }
 
+  // It has every whole layer in the barrel and no other, from the top down.
+  claim joined(result) == in_barrel(stripes, spot)
+
+  // It's only broken where there's a sign of melting.
+  claim every i in 1..result.size {
+    not result[i].stripes[0].follows(result[i - 1].stripes[result[i - 1].size() - 1])
+  }
+
   var pieces = List<Piece>()
-  for stripe in stripes {
+  for done, stripe in stripes {
+    invariant joined(pieces) == in_barrel(stripes[..done], spot)
+
     if not spot.takes(stripe) { continue }
     if pieces.is_empty() or not pieces[pieces.size - 1].add(stripe) { pieces.push(Piece(stripe)) }
   }

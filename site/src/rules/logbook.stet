@@ -29,8 +29,14 @@ pub fn Logbook.of(expedition: Expedition) -> Logbook {
 
 // It's none if the logbook has a move that the rules don't allow.
 pub fn Logbook.replay(self) -> Expedition? {
+  // A reload gives back neither a core nor the one try, and moves nothing.
+  claim if result is some(expedition) { Logbook.of(expedition) == self }
+
   var expedition = Expedition(@level, @number, @this_year)
-  for spot in @drilled {
+  for done, spot in @drilled {
+    invariant expedition.bench.spots.size == opening_cores + done
+      and expedition.bench.spots[opening_cores..] == @drilled[..done]
+
     if not expedition.drill(spot) { return none }
   }
 

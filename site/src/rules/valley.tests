@@ -41,7 +41,9 @@ pub fn older_twin() -> Valley {
   valley = Valley(:novice, 1)
   years = valley.history.years
   var weather = History()
-  for year in years[..17] + [Year { snowfall: :middling }, Year { snowfall: :scant }] + years[18..] {
+  for year in years[..17]
+      + [Year { snowfall: :middling }, Year { snowfall: :scant }]
+      + years[18..] {
     expect weather.add(year)
   }
 
