@@ -3,6 +3,7 @@ import ./expedition { Expedition }
 import ./level { Level }
 import ./samples { bench_of }
 import ./valley { ValleyNumber }
+import ./verdict { Verdict }
 
 fn advice_for(cores: [(Str, Int, Int)]) -> Advice {
   bench = bench_of(cores)
@@ -65,13 +66,16 @@ fn fitted_by_gaps(bench: Bench, before: Bridge, piece: Int) -> List<Int>? {
 }
 
 // Plays by the advice alone, with the moves that the page has. It's true if every hint could be
-// carried out, and they reached the sled before the cores ran out.
+// carried out, and they led to the right year before the cores ran out.
 fn is_won_by_advice(take expedition: Expedition) -> Bool {
   for _ in 0..100 {
     bench = copy expedition.bench
     bridge = expedition.bridge()
     match advise(bench, bridge, expedition.surveys()) {
-      :name_the_year => return bridge.sled_column is not none
+      :name_the_year => {
+        expedition.name_year(expedition.year_of(bridge.sled_column else return false))
+        return Verdict.of(expedition)?.rating is some(:bridged | :thrifty)
+      }
       :slide(piece, column) => {
         core = bench.pieces[piece].core
         start = bench.start_of(core) + column - bench.pieces[piece].start

@@ -26,10 +26,13 @@ pub type Bench {
 }
   claim every placed in @pieces { 0 <= placed.core < @spots.size }
   // Nothing hangs off the bench, and the surface stays at the newest year.
-  claim every placed in @pieces { is_on_bench(placed, @columns) }
+  claim every placed in @pieces { 0 <= placed.start and placed.end() <= @columns }
+  claim every placed in @pieces { placed.start == 0 or not placed.piece.is_from_surface() }
   // However a core is moved, its deeper pieces stay at older years.
   claim every lower in 0..@pieces.size {
-    every upper in 0..lower { are_in_order(@pieces[upper], @pieces[lower]) }
+    every upper in 0..lower {
+      if @pieces[upper].core == @pieces[lower].core { @pieces[upper].end() <= @pieces[lower].start }
+    }
   }
   // A core's pieces are listed together, with a gap of 0 to 3 years between each and the next.
   claim every lower in 0..@pieces.size {

@@ -18,6 +18,9 @@ pub type Glacier { pub readonly layers: List<Layer> }
   }
   // Each layer lies right on the next, and years only ever go missing at a crust.
   claim every i in 1..@layers.size { @layers[i].stripe.top == @layers[i - 1].stripe.bottom() }
+  claim every i in 1..@layers.size {
+    @layers[i].stripe.is_under_crust or @layers[i].age == @layers[i - 1].age + 1
+  }
   claim every upper in @layers {
     every lower in @layers {
       if lower.stripe.follows(upper.stripe) { lower.age == upper.age + 1 }
