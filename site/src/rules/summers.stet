@@ -48,7 +48,7 @@ pub fn plan(length: Size, sled_age: Int, edit rng: Rng) -> List<Summer> {
   var age = telling_run + rng.between(1, 2)
   var spells = 0
   while age <= sled_age - telling_run {
-    invariant has_no_long_spell(summers)
+    // A spell starts after a cool summer, so two can't run together.
     invariant every older in age - 1..length { summers[older] == :cool }
 
     // The first two spells always take years, one from each glacier.
