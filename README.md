@@ -26,43 +26,70 @@ It's written in Stet, whose pages are experimental. It has been tried only in Ch
 
 ## The rules that it keeps
 
-**Proved,** for every valley and every way of playing, of the calls that return:
+**Proved,** for every valley and every way of playing. The proofs cover the calls that return, and
+they stop at site/src/rules/, short of what the page draws and says.
 
-- Every layer belongs to exactly one year, and has that year's snowfall and ash. Deeper layers are
-  always older, and years go missing only at a crust. (`glacier.stet`, `valley.stet`)
-- Each year back to the sled survives in at least one glacier. (`valley.stet`)
-- Every piece of a core is a run of consecutive years, from the top down. (`dating.stet`)
-- The bridge never lies. Each tied piece is at its true years, and if the bridge reaches the sled,
-  it gives the sled's true age. That holds because no ash and no run of four snowfalls ever comes
-  twice. (`expedition.stet`, `dating.stet`, `history.stet`)
-- The bridge leaves out no piece that ties to it. (`bridge.stet`)
-- The truth isn't given out before a year is named, and neither the answer nor the player's layout
-  can be changed afterward. (`expedition.stet`)
+- *The ice.* Every layer belongs to exactly one year, and has that year's snowfall and ash. Deeper
+  layers are always older, and years go missing only at a crust, never more than three in a row.
+  Each year back to the sled survives in at least one glacier. (`glacier.stet`, `valley.stet`)
+- *Cores.* A core has every whole layer in the barrel and no other, in order, and each of its pieces
+  is a run of consecutive years. (`core.stet`, `dating.stet`)
+- *The drill* takes a core just when the game is under way, one is left, and the spot is new and is
+  one that the radar offers. So the cores never go over their limit, and none is given back.
+  (`expedition.stet`)
+- *Match scores.* A score counts each stripe of a core that lies beside a tied stripe of another,
+  once, and says whether the two match. Stripes match just when their years had the same snowfall
+  and ash, so a core at its true years never shows a clash. (`bridge.stet`, `history.stet`,
+  `expedition.stet`)
+- *The dates stay hidden.* Two games with the same level, bench, radar and par get the same scores,
+  bridge, hints and refusals, whatever their dates are. They still look the same after any slide or
+  gap, and after drilling a core that looks the same in both. Cores and radar are made from the
+  stripes alone, and the truth isn't given out before a year is named. (`secrecy.stet`,
+  `expedition.stet`)
+- *The bridge never lies.* Each tied piece is at its true years, and if the bridge reaches the sled,
+  it gives the sled's true year. That holds because no ash and no run of four snowfalls ever comes
+  twice. It leaves out no piece that ties to it. (`expedition.stet`, `dating.stet`, `history.stet`,
+  `bridge.stet`)
+- *The answer is final.* Once a year is named, no move changes anything. (`expedition.stet`)
+- *The verdict* has the sled's true calendar year, and the stars are as step 4 above says. Naming
+  the year that the bridge shows always earns at least two. (`verdict.stet`)
+- *A save* that's accepted gives back the same cores, layout and answer. (`logbook.stet`)
 
-**Checked on every move,** by a check that's proved: a core's deeper pieces stay at older years,
-nothing hangs off the bench, and the surface stays at this year. (`bench.stet`)
+**Checked on every move and on loading a save,** by a check that's proved: a core's deeper pieces
+stay at older years, each gap is 0 to 3 years, nothing hangs off the bench, and the surface stays at
+this year. A save that breaks a rule gives a fresh start. (`bench.stet`)
 
-**Kept by the types:** match scores use only the visible stripes. Scores, ties and hints are worked
-out from the bench and the radar survey, which have no field for a date, and the valley is private
-to `expedition.stet`. It's proved that what reaches the bench is cut from the stripes alone. Par,
-and so the number of cores, is the one thing shown during play that's worked out from the dates.
+**Kept by the compiler:** no view can get at the dates during play. The valley is private to
+`expedition.stet`, and the `only` lines in package.stet stop other files from making it again, or
+from drilling or naming a year in a copy of the game. That trusts the files that those lines name,
+chiefly `expedition.stet`, `logbook.stet` and `game.stet`. A new method of Expedition isn't covered
+by `secrecy.stet` until it's added there. Par, and so the number of cores, is the one thing shown
+during play that's worked out from the dates. None of this stops a player who edits their save.
 
 **Only tested:**
 
-- That every valley can be won. All 29,997 are played by the hints alone, and each is bridged
-  before its cores run out.
-- That both glaciers are missing some years, and no crust hides more than three.
-- That a core has every whole layer in the barrel, and that a match score counts correctly.
-- Turning ages into calendar years, the stars, and saving.
-- All that the page draws and does. Its tests use the pointer, touch and the keys, and read back
-  its words and pixels of both canvases.
+- That every valley can be won. All 29,997 are played by the hints alone, with the page's own moves,
+  and each is bridged and dated before its cores run out.
+- That the hints can still be followed after stray cores, slides and wrong gaps. Some 6,000 such
+  games are won too, once the wasted cores are given back.
+- That a valley never changes. `atlas.tests` has a hash of all 29,997, with their opening cores and
+  par, and one valley is checked in the browser as well.
+- That the sled's core starts at the far end of the bench, and not where it belongs.
+- That both glaciers are missing some years.
+- That the bench accepts every slide and gap that it offers, which part of a core a gap moves, and
+  where the radar lets the drill go.
+- That every game's save is accepted, and that it's written after each move and shared by tabs.
+- All that the page draws, says and does, including the years on the ruler and the wording of
+  scores, hints and the verdict. Its tests use the pointer, touch and the keys, and read back its
+  words and pixels of both canvases.
 
 ## The code
 
 site/src/rules/ has the rules, with no vars or views. site/src/paint/ draws the two canvases.
 site/src/game.stet holds the state, and the other files beside it are the views, their layout and
-their words. A saved game holds only the player's moves, so a change to how valleys are made
-changes the ice under a saved game too.
+their words. A saved game holds only the player's moves, so how valleys are made must never change.
+If `atlas.tests` fails, even after an upgrade of Stet's random numbers, mend the generator and leave
+the hashes alone.
 
 It uses Stet's look, icons and dialogs. These parts might have fitted, and were left:
 
