@@ -41,10 +41,10 @@ they stop at site/src/rules/, short of what the page draws and says.
   once, and says whether the two match. Stripes match just when their years had the same snowfall
   and ash, so a core at its true years never shows a clash. (`bridge.stet`, `history.stet`,
   `expedition.stet`)
-- *The dates stay hidden.* Two games with the same level, bench, radar and par get the same scores,
-  bridge, hints and refusals, whatever their dates are. They still look the same after any slide or
-  gap, and after drilling a core that looks the same in both. Cores and radar are made from the
-  stripes alone, and the truth isn't given out before a year is named. (`secrecy.stet`,
+- *The dates stay hidden.* Two games with the same level, ruler, bench, radar and par get the same
+  scores, bridge, hints and refusals, whatever their dates are. They still look the same after any
+  slide or gap, and after drilling a core that looks the same in both. Cores and radar are made from
+  the stripes alone, and the truth isn't given out before a year is named. (`secrecy.stet`,
   `expedition.stet`)
 - *The bridge never lies.* Each tied piece is at its true years, and if the bridge reaches the sled,
   it gives the sled's true year. That holds because no ash and no run of four snowfalls ever comes
