@@ -7,6 +7,8 @@ with test_tabs
 const first_lane = 144.0
 const second_lane = 194.0
 
+const flag_red = TestColor { r: 229, g: 56, b: 59, a: 255 }
+
 fn is_bar(color: TestColor) -> Bool { color == TestColor { r: 44, g: 127, b: 117, a: 255 } }
 
 test "the bench opens with a surface core and the sled's" {
@@ -50,10 +52,22 @@ test "the selected core's snowfalls are charted as a line" {
 
 test "the flag stands over the sled, and follows it" {
   tab = open_game()
-  red = TestColor { r: 229, g: 56, b: 59, a: 255 }
-  expect bench_color(tab, 32.5, 1.0) == red
+  expect bench_color(tab, 32.5, 1.0) == flag_red
   slide_to(tab, "Sled core", 5)
-  expect bench_color(tab, 15.5, 1.0) == red and bench_color(tab, 32.5, 1.0) != red
+  expect bench_color(tab, 15.5, 1.0) == flag_red and bench_color(tab, 32.5, 1.0) != flag_red
+}
+
+test "when another core brings the sled to the bridge, the flag stands over that one" {
+  tab = open_game()
+
+  // Core 5 has East's ages 19 to 29 and is tied. The sled core still lies at the bench's end.
+  saved = `{"level":"novice","number":1,"this_year":2027,"drilled":[{"side":"east","top":0},`
+    + `{"side":"west","top":65},{"side":"west","top":120},{"side":"east","top":90},`
+    + `{"side":"east","top":140}],"starts":[0,7,22,0,8,16,23,10,16,19]}`
+  tab.store(:local, "expedition", saved, is_heard: false)
+  tab.reload()
+  expect tab.texts(css(".coach h2")) == ["The bridge reaches the sled."]
+  expect bench_color(tab, 28.5, 1.0) == flag_red and bench_color(tab, 32.5, 1.0) != flag_red
 }
 
 test "the keys slide a core, and its score follows" {
