@@ -4,7 +4,7 @@ import ../lanes { chart_height, ruler_height, tube_height }
 import ../rules/bench { Bench }
 import ../rules/bridge { Bridge, Comparison }
 import ../rules/core { Piece }
-import ../rules/expedition { sled_core }
+import ../rules/flag { Flag }
 import ./colors
 import ./ice
 import ./motion { Motion }
@@ -22,7 +22,7 @@ fn Picture.middle_of(self, column: Int) -> F64 { @left_of(column) + @column_widt
 pub fn Picture.draw(self, pen: Pen, motion: Motion) {
   @draw_grid(pen)
   @draw_comparisons(pen)
-  @ruler().draw(pen, lanes.top_of(@bench, sled_core))
+  @draw_ruler(pen)
   @draw_bridge_chart(pen, motion.bridge_length)
   for i, placed in @bench.pieces {
     box = @box_of(i, motion)
@@ -90,14 +90,17 @@ fn draw_mark(pen: Pen, x: F64, y: F64, is_match: Bool) {
   }
 }
 
-fn Picture.ruler(self) -> Ruler {
-  Ruler {
+fn Picture.draw_ruler(self, pen: Pen) {
+  flag = Flag.of(@bench, @bridge)
+  ruler = Ruler {
     this_year: @this_year,
     columns: @bench.columns,
     column_width: @column_width(),
-    sled_column: @bench.sled_in(sled_core) else panic("the sled isn't in its core"),
-    bridge: @bridge,
+    bridge_length: @bridge.length,
+    flag,
   }
+
+  ruler.draw(pen, lanes.top_of(@bench, flag.core))
 }
 
 fn Picture.draw_grid(self, pen: Pen) {

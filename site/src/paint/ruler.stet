@@ -1,14 +1,14 @@
 // The years along the top of the bench, and the flag over the sled.
 import browser
 import ../lanes { ruler_height }
-import ../rules/bridge { Bridge }
+import ../rules/flag { Flag }
 import ./colors
 import ./pen { Box, Pen, label, line, trace_rounded }
 
 // Labels need this many pixels between their middles.
 const label_room = 42.0
 
-pub data Ruler { this_year: Int, columns: Int, column_width: F64, sled_column: Int, bridge: Bridge }
+pub data Ruler { this_year: Int, columns: Int, column_width: F64, bridge_length: Int, flag: Flag }
 
 fn Ruler.middle_of(self, column: Int) -> F64 { (F64(column) + 0.5) * @column_width }
 
@@ -19,22 +19,21 @@ fn Ruler.is_crowding(self, column: Int, other: Int) -> Bool {
 // This year is labeled, and so is every fifth one that has room.
 fn Ruler.label_of(self, column: Int) -> Text? {
   year = @this_year - column
-  if @is_crowding(column, @sled_column) { return none }
+  if @is_crowding(column, @flag.column) { return none }
   if column == 0 { return "{year}" }
   if year % 5 != 0 or @is_crowding(column, 0) or column == @columns - 1 { return none }
   "{year}"
 }
 
-// The sled's year is in doubt until the bridge gets there.
-fn Ruler.flag(self) -> Text {
-  "{@this_year - @sled_column}{if @bridge.sled_column is none { "?" } else { "" }}"
+fn Ruler.flag_text(self) -> Text {
+  "{@this_year - @flag.column}{if @flag.is_sure { "" } else { "?" }}"
 }
 
 // The flag's pole goes down to `sled_y`.
 pub fn Ruler.draw(self, pen: Pen, sled_y: F64) {
   for column in 0..@columns {
     x = @middle_of(column)
-    color = if column < @bridge.length { colors.bridge } else { colors.faint_text }
+    color = if column < @bridge_length { colors.bridge } else { colors.faint_text }
     tick = if @label_of(column) is none { 3.0 } else { 8.0 }
     line(pen, [(x, ruler_height - tick), (x, ruler_height)], color, 1.0)
     if @label_of(column) is some(text) { label(pen, text, max(x, 16.0), 9.0, color) }
@@ -44,7 +43,7 @@ pub fn Ruler.draw(self, pen: Pen, sled_y: F64) {
 }
 
 fn Ruler.draw_flag(self, pen: Pen, sled_y: F64) {
-  x = @middle_of(@sled_column)
+  x = @middle_of(@flag.column)
   pen.set_line_dash([3.0, 4.0])
   line(pen, [(x, 18.0), (x, sled_y)], colors.sled, 1.5)
   pen.set_line_dash(List<F64>())
@@ -53,5 +52,5 @@ fn Ruler.draw_flag(self, pen: Pen, sled_y: F64) {
   trace_rounded(pen, Box { x: left, y: 0.0, width: 48.0, height: 18.0 }, 5.0)
   pen.fill_style = colors.sled
   pen.fill()
-  label(pen, @flag(), left + 24.0, 9.5, "#ffffff", size: 12)
+  label(pen, @flag_text(), left + 24.0, 9.5, "#ffffff", size: 12)
 }

@@ -1,11 +1,11 @@
-const unfinished = Bridge { is_tied: [], length: 5, sled_column: none }
+const in_doubt = Flag { core: 1, column: 18, is_sure: false }
 
 const ruler = Ruler {
   this_year: 2027,
   columns: 24,
   column_width: 20.0,
-  sled_column: 18,
-  bridge: unfinished,
+  bridge_length: 5,
+  flag: in_doubt,
 }
 
 test "the ruler counts back from this year, and its labels keep clear of each other and the flag" {
@@ -16,6 +16,6 @@ test "the ruler counts back from this year, and its labels keep clear of each ot
 }
 
 test "the flag has the sled's year, with a question mark until it's bridged" {
-  expect ruler.flag() == "2009?"
-  expect Ruler { ..ruler, bridge: Bridge { ..unfinished, sled_column: 18 } }.flag() == "2009"
+  expect ruler.flag_text() == "2009?"
+  expect Ruler { ..ruler, flag: Flag { ..in_doubt, is_sure: true } }.flag_text() == "2009"
 }

@@ -1,0 +1,21 @@
+// The flag on the ruler, from which the player reads the sled's year.
+import ./bench { Bench }
+import ./bridge { Bridge }
+import ./expedition { Expedition, sled_core, the_bridge_shows_true_years }
+
+// It stands over the sled in one core. Its year is in doubt until the bridge gets there.
+pub data Flag { core: Int, column: Int, is_sure: Bool }
+
+pub fn Flag.of(bench: Bench, bridge: Bridge) -> Flag {
+  column = bench.sled_in(sled_core) else panic("the sled isn't in its core")
+  Flag { core: sled_core, column, is_sure: bridge.sled_column is not none }
+}
+
+// A player who is told that the bridge reaches the sled can trust the year on the flag.
+pub proof fn a_sure_flag_has_the_true_year(expedition: Expedition, flag: Flag) {
+  require flag == Flag.of(expedition.bench, expedition.bridge())
+  claim flag.is_sure == (expedition.bridge().sled_column is not none)
+  claim if flag.is_sure { expedition.year_of(flag.column) == expedition.sled_year() }
+
+  the_bridge_shows_true_years(expedition)
+}
