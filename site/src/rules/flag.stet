@@ -6,9 +6,16 @@ import ./expedition { Expedition, sled_core, the_bridge_shows_true_years }
 // It stands over the sled in one core. Its year is in doubt until the bridge gets there.
 pub data Flag { core: Int, column: Int, is_sure: Bool }
 
+// Any core that's drilled through the sled can bring it to the bridge.
 pub fn Flag.of(bench: Bench, bridge: Bridge) -> Flag {
+  for i, placed in bench.pieces {
+    if bridge.is_tied[i] and placed.sled_column() is some(column) {
+      return Flag { core: placed.core, column, is_sure: true }
+    }
+  }
+
   column = bench.sled_in(sled_core) else panic("the sled isn't in its core")
-  Flag { core: sled_core, column, is_sure: bridge.sled_column is not none }
+  Flag { core: sled_core, column, is_sure: false }
 }
 
 // A player who is told that the bridge reaches the sled can trust the year on the flag.
