@@ -85,6 +85,25 @@ test "the keys slide a core, and its score follows" {
   expect years_of(tab, "Sled core") == "2005 to 1994"
 }
 
+// Whether all of the sled core is in the part of the bench that's scrolled into sight.
+fn is_sled_core_in_sight(tab: BrowserTab) -> Bool {
+  core = tab.bounding_box(handle("Sled core"))
+  window = tab.bounding_box(css(".bench-scroller"))
+  window.x <= core.x and core.x + core.width <= window.x + window.width
+}
+
+test "a bench that's too wide for its window scrolls after a core that the keys slide" {
+  tab = open_game()
+  tab.resize(900, 700)
+  play.set_out(tab, "Deep ice", 77)
+  expect not is_sled_core_in_sight(tab)
+  tab.focus(handle("Sled core"))
+  for key in ["Home", "End"] + List.filled(7, "shift+left") + ["left", "right"] {
+    tab.press(key)
+    expect is_sled_core_in_sight(tab)
+  }
+}
+
 test "a match is lit green, and a clash red" {
   tab = open_game()
   slide_to(tab, "Sled core", 0)
