@@ -1,4 +1,6 @@
 // One core's controls, which lie over its picture: a handle to slide it by, and its gaps.
+import browser
+import page
 import ./game
 import ./lanes
 import ./rules/bench { Bench }
@@ -48,6 +50,19 @@ pub view Lane(bench: Bench, core: Int) {
   </div>
 }
 
+// Keeps a core in sight on a bench that's wider than its window. It only scrolls sideways, since
+// the player may have scrolled up from the core to watch the chart.
+action scroll_after(core: Int) {
+  restart if running
+
+  await next_draw()
+  handle = page.rect("#core-{core}") else return
+  frame = page.rect(".bench-scroller") else return
+  past_left = min(0.0, handle.x - frame.x).floor()
+  past_right = max(0.0, handle.x + handle.width - frame.x - frame.width).ceil()
+  document.element(".bench-scroller").scroll_by(left: past_left + past_right)
+}
+
 view Handle(bench: Bench, core: Int) {
   var grip: Grip? = none
   live start = bench.start_of(core)
@@ -89,6 +104,7 @@ view Handle(bench: Bench, core: Int) {
     }
 
     event.prevent_default()
+    scroll_after(core)
   }
 
   <div

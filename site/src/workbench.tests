@@ -104,6 +104,16 @@ test "a bench that's too wide for its window scrolls after a core that the keys 
   }
 }
 
+test "sliding a core with the keys doesn't scroll the page down to it" {
+  tab = open_game()
+  tab.resize(1280, 300)
+  tab.focus(handle("Sled core"))
+  tab.scroll_by(css("#bench"), 0.0, -1000.0)
+  tab.press("left")
+  expect years_of(tab, "Sled core") == "2006 to 1995"
+  expect tab.bounding_box(handle("Sled core")).y > 300.0
+}
+
 test "a match is lit green, and a clash red" {
   tab = open_game()
   slide_to(tab, "Sled core", 0)
