@@ -53,6 +53,19 @@ test "a guess that's being confirmed isn't spent on another tab's new expedition
   expect first.count(css(".outcome")) == 0 and second.count(css(".outcome")) == 0
 }
 
+test "a guess that's being confirmed is still taken after a slide in another tab" {
+  set_time_limit(2m)
+  first = open_game()
+  second = open_game()
+  play.name_year(first, 2000)
+  second.press_in(play.handle("Sled core"), "left")
+  wait(1s)
+  first.click("Name 2000")
+  wait(1s)
+  expect first.texts(css(".outcome h2")) == ["The sled was lost in 1999, not 2000."]
+  expect second.texts(css(".outcome h2")) == ["The sled was lost in 1999, not 2000."]
+}
+
 test "a damaged save gives a fresh start" {
   tab = open_game()
   illegal = `{"level":"expert","number":3,"this_year":2027,"drilled":[],"starts":[4],"answer":null}`
