@@ -1,4 +1,4 @@
-import test_tabs { css, wait }
+import test_tabs { BrowserTab, css, wait }
 import ./play { bridge_of, open_game, set_out, slide_to, years_of }
 
 with test_tabs
@@ -64,6 +64,55 @@ test "a guess that's being confirmed is still taken after a slide in another tab
   wait(1s)
   expect first.texts(css(".outcome h2")) == ["The sled was lost in 1999, not 2000."]
   expect second.texts(css(".outcome h2")) == ["The sled was lost in 1999, not 2000."]
+}
+
+// Changes all that a tab has of its own, which is never saved.
+fn settle_in(tab: BrowserTab) {
+  tab.click("Hints")
+  tab.click("West")
+  tab.type("Depth", "120")
+  tab.focus(play.handle("Surface core"))
+  tab.type("The sled's year", "2001")
+}
+
+fn own_state(tab: BrowserTab) -> List<Text> {
+  [tab.attribute("Hints", "aria-pressed") else "", tab.value("The sled's year")]
+    + tab.texts(css(".drill, .selected .caption b"))
+}
+
+type Move = slide | widen | drill
+
+test "no move in another tab disturbs this one's lamp, year, aim or chosen core" {
+  set_time_limit(2m)
+  first = open_game()
+  second = open_game()
+  settle_in(first)
+  for move in Move.all {
+    match move {
+      :slide => second.press_in(play.handle("Sled core"), "left")
+      :widen => second.click("Widen gap 1 of Surface core")
+      :drill => play.drill(second, "East", 10)
+    }
+
+    wait(1s)
+    for core in second.texts(css(".caption b")) {
+      expect years_of(first, core) == years_of(second, core)
+    }
+
+    expect own_state(first) == ["false", "2001", "Drill West 12–22 m", "Surface core"]
+  }
+}
+
+test "setting out again in another tab starts this one afresh, even in the same valley" {
+  set_time_limit(2m)
+  first = open_game()
+  second = open_game()
+  play.drill(first, "East", 10)
+  settle_in(first)
+  first.focus(play.handle("Core 1"))
+  set_out(second, "First season", 1)
+  wait(1s)
+  expect own_state(first) == ["true", "", "Drill East 0–10 m", "Sled core"]
 }
 
 test "a damaged save gives a fresh start" {
