@@ -26,7 +26,7 @@ pub view AnswerForm() {
         decline: "Keep working",
       )
 
-      // Another tab may have changed the expedition while the question was open.
+      // Another tab may have begun a new expedition while the question was open.
       if not is_sure or game.outing != outing { return }
     }
 

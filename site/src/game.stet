@@ -10,7 +10,7 @@ import ./rules/summers { Side }
 import ./rules/valley { ValleyNumber }
 
 // Every move is saved, and a move in another tab is taken up here, so the two never drift apart.
-live saved = storage.slot<Logbook?>("expedition", none, on.outside_change: switch_to(resumed()))
+live saved = storage.slot<Logbook?>("expedition", none, on.outside_change: catch_up())
 
 pub var current = resumed()
 
@@ -32,6 +32,12 @@ pub live bridge = Bridge.of(@bench.pieces)
 // A new player starts in a valley that's known to be a good one to learn in.
 fn resumed() -> Expedition {
   @saved.value?.replay() else Expedition(:novice, 1, this_year())
+}
+
+// Another tab's move in the same expedition leaves this one's aim, hints and typing as they are.
+fn catch_up() {
+  next = resumed()
+  if Logbook.of(next).carries_on(Logbook.of(@current)) { @current = next } else { switch_to(next) }
 }
 
 fn save() { @saved.set(Logbook.of(@current)) }

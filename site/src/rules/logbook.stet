@@ -27,6 +27,13 @@ pub fn Logbook.of(expedition: Expedition) -> Logbook {
   }
 }
 
+// Whether this could be the same expedition as an earlier one, some moves later.
+pub fn Logbook.carries_on(self, earlier: Logbook) -> Bool {
+  (@level, @number, @this_year) == (earlier.level, earlier.number, earlier.this_year)
+    and @drilled.starts_with(earlier.drilled)
+    and (earlier.answer is none or @answer == earlier.answer)
+}
+
 // It's none if the logbook has a move that the rules don't allow.
 pub fn Logbook.replay(self) -> Expedition? {
   // A reload gives back neither a core nor the one try, and moves nothing.

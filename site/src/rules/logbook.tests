@@ -37,4 +37,15 @@ test "a logbook with a move that's against the rules is refused" {
   expect Logbook { ..fresh, drilled: [Spot { side: :west, top: 9000 }] }.replay() is none
 }
 
+test "a logbook carries on from another unless the puzzle changed, or a core or the try came back" {
+  fresh = Logbook.of(Expedition(:novice, 1, 2026))
+  drilled = Logbook { ..fresh, drilled: [Spot { side: :east, top: 5 }] }
+  named = Logbook { ..drilled, answer: 2000 }
+  expect drilled.carries_on(fresh) and named.carries_on(drilled) and named.carries_on(named)
+  expect not fresh.carries_on(drilled) and not drilled.carries_on(named)
+  expect not Logbook { ..fresh, level: :expert }.carries_on(fresh)
+  expect not Logbook { ..fresh, number: 2 }.carries_on(fresh)
+  expect not Logbook { ..fresh, this_year: 2027 }.carries_on(fresh)
+}
+
 test "no logbook makes a replay panic" (logbook: Logbook) { _ = logbook.replay() }
