@@ -174,6 +174,20 @@ test "a gap opens by up to three years, and closes again" {
   expect tab.texts(css("output")) == ["2"] and years_of(tab, "Surface core") == "2027 to 2016"
 }
 
+test "the gap buttons of a core at the bench's end stay under the pointer" {
+  tab = open_game()
+  play.set_out(tab, "First season", 440)
+  tab.hover("Widen gap 1 of Sled core")
+  for _ in 0..3 {
+    tab.pointer_down()
+    tab.pointer_up()
+  }
+
+  expect years_of(tab, "Sled core") == "2008 to 1994"
+  for _ in 0..3 { tab.click("Narrow gap 1 of Sled core") }
+  expect years_of(tab, "Sled core") == "2005 to 1994"
+}
+
 test "a gap above a tied piece moves the top of the core, and keeps the tie" {
   set_time_limit(2m)
   tab = open_game()
