@@ -28,16 +28,21 @@ test "doing what the hints say builds the bridge" {
   expect says(tab, "The bridge reaches the sled.", "Read its year")
 }
 
-test "a hint doesn't ask for a drag that a wide gap makes impossible" {
-  set_time_limit(2m)
+// The sled core belongs at column 21, but with a gap of two it meets the bench's end at 20.
+fn with_wide_sled_core_at(column: Int) -> BrowserTab {
   tab = open_game()
-
-  // The sled core belongs at column 21, but with a gap of two it meets the bench's end at 20.
   saved = `{"level":"novice","number":440,"this_year":2027,"drilled":[{"side":"east","top":0},`
     + `{"side":"west","top":65},{"side":"west","top":115},{"side":"east","top":100},`
-    + `{"side":"east","top":145}],"starts":[0,6,20,28,0,9,15,19,15,19,27]}`
+    + `{"side":"east","top":145}],"starts":`
+    + "[0,6,{column},{column + 8},0,9,15,19,15,19,27]\}"
   tab.store(:local, "expedition", saved, is_heard: false)
   tab.reload()
+  tab
+}
+
+test "a hint doesn't ask for a drag that a wide gap makes impossible" {
+  set_time_limit(2m)
+  tab = with_wide_sled_core_at(18)
   progress = "The bridge reaches back to 2001."
   expect says(tab, progress, "Sled core fits somewhere, but its gaps are too wide")
   tab.click("Narrow gap 1 of Sled core")
@@ -45,6 +50,14 @@ test "a hint doesn't ask for a drag that a wide gap makes impossible" {
   slide_to(tab, "Sled core", 21)
 
   // Its upper piece is tied now, and the sled is below the crust.
+  expect says(tab, progress, "It stops at a melt crust in East Glacier")
+}
+
+test "at the bench's end, closing that gap brings the core's top into place" {
+  tab = with_wide_sled_core_at(20)
+  progress = "The bridge reaches back to 2001."
+  expect says(tab, progress, "Sled core fits somewhere, but its gaps are too wide")
+  tab.click("Narrow gap 1 of Sled core")
   expect says(tab, progress, "It stops at a melt crust in East Glacier")
 }
 

@@ -155,11 +155,13 @@ pub fn Bridge.compare(self, bench: Bench, core: Int) -> List<Comparison> {
 }
 
 // The part of a core that should make way for the gap above a piece, so that no tie is broken.
+// The bench's end holds a lower part still, as a tie does.
 pub fn Bridge.loose_part(self, bench: Bench, piece: Int) -> Part {
   core = bench.pieces[piece].core
   is_upper_tied = @is_tied[bench.top_piece(core)..piece].has(true)
   is_lower_tied = @is_tied[piece..bench.bottom_piece(core) + 1].has(true)
-  if is_lower_tied and not is_upper_tied { :upper } else { :lower }
+  is_lower_held = is_lower_tied or bench.end_of(core) == bench.columns
+  if is_lower_held and not is_upper_tied { :upper } else { :lower }
 }
 
 // What − and + do: the starts with the gap above a piece changed by some years, if that's possible.
