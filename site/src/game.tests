@@ -1,4 +1,4 @@
-import test_tabs { BrowserTab, css, wait }
+import test_tabs { BrowserTab, css, open_blank_tab, wait }
 import ./play { bridge_of, open_game, set_out, slide_to, years_of }
 
 with test_tabs
@@ -113,6 +113,17 @@ test "setting out again in another tab starts this one afresh, even in the same 
   set_out(second, "First season", 1)
   wait(1s)
   expect own_state(first) == ["true", "", "Drill East 0–10 m", "Sled core"]
+}
+
+test "on New Year's Eve, the surface has the year of the player's own calendar" {
+  (zone, year) = each(("America/Los_Angeles", 2027), ("Europe/Paris", 2028))
+  tab = open_blank_tab()
+  tab.set_time_zone(zone)
+
+  // It's then 02:00 UTC on 1 January 2028.
+  wait(24h * 305 + 17h)
+  tab.visit("/")
+  expect years_of(tab, "Surface core") == "{year} to {year - 9}"
 }
 
 test "a damaged save gives a fresh start" {
