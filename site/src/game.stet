@@ -1,4 +1,5 @@
 // The state of the game, and every change that the player can make to it.
+import locale
 import storage
 import time
 import ./rules/bridge { Bridge }
@@ -42,7 +43,11 @@ fn catch_up() {
 
 fn save() { @saved.set(Logbook.of(@current)) }
 
-fn this_year() -> CalendarYear { time.date(Clock.now()).year }
+// It's the player's own year, unless the browser doesn't know its time zone.
+fn this_year() -> CalendarYear {
+  now = Clock.now()
+  (locale.local_date(now) else time.date(now)).year
+}
 
 // The drill starts at the top of the glacier that the surface core isn't from.
 fn first_aim(fresh: Expedition) -> Spot { Spot { side: fresh.bench.spots[sled_core].side, top: 0 } }
