@@ -15,7 +15,14 @@ limits site
   only site/src/game, site/src/rules/logbook may use site/src/rules/expedition.Expedition.name_year
   only site/src/game may use site/src/rules/logbook.Logbook.replay
 
+  // Or any code that wrote an answer into the save, and then put the old one back.
+  only site/src/game may use Storage
+
   // Only the form can spend the player's one try.
   only site/src/answer may use site/src/game.name_year
+
+  // Only the drill spends cores, and only a new expedition brings fresh ones.
+  only site/src/drill_site may use site/src/game.drill
+  only site/src/setup may use site/src/game.begin
 
 ui site/
