@@ -83,6 +83,7 @@ pub fn Bench.starts(self) -> List<Int> { @pieces.map(placed => placed.start) }
 pub fn Bench.lay(edit self, spot: Spot, pieces: [Piece], near: Int) {
   claim @spots == old @spots + [spot] and @ice() == old @ice() + pieces
   claim @pieces.starts_with(old @pieces)
+  claim every i in (old @pieces.size)..@pieces.size { @pieces[i].core == old @spots.size }
 
   length = pieces.sum(piece => piece.size())
   var start = if spot.top == 0 { 0 } else { near.clamp(0, @columns - length) }
@@ -102,6 +103,7 @@ pub fn Bench.lay(edit self, spot: Spot, pieces: [Piece], near: Int) {
 // Puts each piece at its column in `starts`, unless that would break one of the bench's rules.
 pub fn Bench.arrange(edit self, starts: [Int]) -> Bool {
   claim @spots == old @spots and @ice() == old @ice()
+  claim every i, placed in @pieces { placed.core == old @pieces[i].core }
   claim if result { @starts() == starts } else { identical(self, old self) }
 
   if starts.size != @pieces.size { return false }

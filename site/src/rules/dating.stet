@@ -19,10 +19,18 @@ pub spec fn belongs_at(valley: Valley, piece: Piece, age: Int) -> Bool {
     and every i, stripe in piece.stripes { could_be_from(valley, stripe, age + i) }
 }
 
+// Whether a piece's stripes are this glacier's own layers, of the years that begin at this age. A
+// short piece may look like several runs of years, but it was cut from just one.
+pub spec fn was_cut_at(valley: Valley, side: Side, piece: Piece, age: Int) -> Bool {
+  every i, stripe in piece.stripes {
+    any layer in valley.glacier(side).layers { layer.stripe == stripe and layer.age == age + i }
+  }
+}
+
 // The true age of a piece's top stripe.
 pub fn true_age(valley: Valley, side: Side, piece: Piece) -> Int {
   proved require every stripe in piece.stripes { valley.glacier(side).stripes().has(stripe) }
-  claim belongs_at(valley, piece, result)
+  claim belongs_at(valley, piece, result) and was_cut_at(valley, side, piece, result)
 
   layers = valley.glacier(side).layers
   top = layers.first_where(layer => layer.stripe == piece.stripes[0])

@@ -3,7 +3,7 @@
 import ./bench { Bench }
 import ./bridge { Bridge }
 import ./core { Piece, Spot }
-import ./dating { a_bridge_never_lies, belongs_at, true_age }
+import ./dating { a_bridge_never_lies, belongs_at, true_age, was_cut_at }
 import ./level { Level }
 import ./par
 import ./summers { Side }
@@ -32,6 +32,10 @@ pub type Expedition {
 }
   claim @true_starts.size == @bench.ice().size
   claim every i, piece in @bench.ice() { belongs_at(@valley, piece, @true_starts[i]) }
+  // Each piece's true years are those of the very layers that the drill took.
+  claim every i, placed in @bench.pieces {
+    was_cut_at(@valley, @bench.spots[placed.core].side, placed.piece, @true_starts[i])
+  }
   // No more cores are drilled than the level allows, and no hole is drilled twice.
   claim @bench.spots.size <= 2 + @par + @level.spare_cores
   claim every later in 0..@bench.spots.size {
@@ -86,6 +90,10 @@ fn Expedition.bring_up(edit self, spot: Spot, column: Int) {
   claim @bench.ice() == old @bench.ice() + core.cut(@valley.glacier(spot.side).stripes(), spot)
   claim @bench == laid(old @bench, spot, old @core_at(spot), column)
   claim @bench.pieces.starts_with(old @bench.pieces)
+  claim @true_starts.starts_with(old @true_starts)
+  claim every i in (old @bench.pieces.size)..@bench.pieces.size {
+    was_cut_at(@valley, spot.side, @bench.pieces[i].piece, @true_starts[i])
+  }
 
   pieces = core.cut(@valley.glacier(spot.side).stripes(), spot)
   var ages = List<Int>()
