@@ -113,6 +113,18 @@ pub fn Bench.arrange(edit self, starts: [Int]) -> Bool {
   true
 }
 
+fn accepts(take bench: Bench, starts: [Int]) -> Bool { bench.arrange(starts) }
+
+// Any layout that these cores could have is accepted, whatever layout they have now.
+pub proof fn every_legal_layout_is_taken(bench: Bench, wanted: Bench) {
+  require bench.columns == wanted.columns and bench.pieces.size == wanted.pieces.size
+  require every i, placed in wanted.pieces {
+    placed.core == bench.pieces[i].core and placed.piece == bench.pieces[i].piece
+  }
+
+  claim accepts(bench, wanted.starts())
+}
+
 // The places in `pieces` of a core's top and bottom pieces.
 pub fn Bench.top_piece(self, core: Int) -> Int {
   @pieces.find_where(placed => placed.core == core) else panic("there's no such core")
