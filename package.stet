@@ -25,4 +25,7 @@ limits site
   only site/src/drill_site may use site/src/game.drill
   only site/src/setup may use site/src/game.begin
 
+  // An upgrade of Stet could change what these draw, and every valley with it.
+  nobody may use random.Rng.between, random.Rng.chance
+
 ui site/

@@ -1,5 +1,6 @@
 // One glacier's layers, each with the year that it really belongs to.
 import random { Rng }
+import ./dice
 import ./history { Year }
 import ./stripe { Stripe, drift }
 
@@ -60,7 +61,7 @@ pub fn form(years: [Year], fates: [Fate], sled_age: Int?, edit rng: Rng) -> Glac
     if fates[age] == :melted { continue }
     stripe = Stripe {
       top,
-      thickness: year.snowfall.thickness + rng.between(0, drift),
+      thickness: year.snowfall.thickness + dice.between(0, drift, edit rng),
       ash: year.ash,
       is_under_crust: age > 0 and (fates[age] == :thawed or fates[age - 1] == :melted),
       has_sled: age == sled_age,

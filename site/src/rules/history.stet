@@ -1,6 +1,7 @@
 // The weather that both glaciers recorded. A year's age is its place in the list, so the newest
 // year has age 0.
 import random { Rng }
+import ./dice
 import ./stripe { Ash, Stripe, Thickness, drift, telling_run }
 
 pub table Snowfall | thickness: Thickness {
@@ -110,10 +111,10 @@ fn pick_snowfall(after: Snowfall?, edit rng: Rng) -> Snowfall {
 // Gives the ash that fell at each age. There's an eruption every ten years or so.
 fn plan_eruptions(length: Size, edit rng: Rng) -> Map<Int, Ash> {
   var eruptions = Map<Int, Ash>()
-  var age = rng.between(4, 8)
+  var age = dice.between(4, 8, edit rng)
   for ash in rng.sample(Ash.all, Ash.all.size) {
     if age < length { eruptions[age] = ash }
-    age += rng.between(8, 13)
+    age += dice.between(8, 13, edit rng)
   }
 
   eruptions

@@ -1,5 +1,6 @@
 // Plans which summers melt which glacier, and when the sled was lost.
 import random { Rng }
+import ./dice
 import ./glacier { Fate }
 import ./stripe { telling_run }
 
@@ -44,8 +45,8 @@ pub fn plan(length: Size, sled_age: Int, edit rng: Rng) -> List<Summer> {
   claim has_no_long_spell(result)
 
   var summers = List.filled(length, Summer.cool)
-  var side: Side = if rng.chance(0.5) { :west } else { :east }
-  var age = telling_run + rng.between(1, 2)
+  var side: Side = if dice.chance(0.5, edit rng) { :west } else { :east }
+  var age = telling_run + dice.between(1, 2, edit rng)
   var spells = 0
   while age <= sled_age - telling_run {
     // A spell starts after a cool summer, so two can't run together.
@@ -53,12 +54,17 @@ pub fn plan(length: Size, sled_age: Int, edit rng: Rng) -> List<Summer> {
 
     // The first two spells always take years, one from each glacier.
     room = sled_age - telling_run + 1 - age
-    lost = if spells < 2 or rng.chance(0.8) { rng.between(1, min(longest_melt, room)) } else { 0 }
+    lost = if spells < 2 or dice.chance(0.8, edit rng) {
+      dice.between(1, min(longest_melt, room), edit rng)
+    } else {
+      0
+    }
+
     if lost == 0 { summers[age] = :thaws(side) }
     for melted in age..age + lost { summers[melted] = :melts(side) }
 
-    age += lost + telling_run + rng.between(0, 2)
-    if spells == 0 or rng.chance(0.8) { side = side.other() }
+    age += lost + telling_run + dice.between(0, 2, edit rng)
+    if spells == 0 or dice.chance(0.8, edit rng) { side = side.other() }
     spells += 1
   }
 

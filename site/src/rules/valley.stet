@@ -1,6 +1,7 @@
 // The hidden truth of one puzzle: two glaciers, the weather that made them, and the sled's age.
 import random
 import ./core { Spot }
+import ./dice
 import ./glacier { Glacier }
 import ./history { History }
 import ./level { Level }
@@ -45,8 +46,8 @@ pub fn Valley.new(level: Level, number: ValleyNumber) -> Valley {
 
   var rng = random.stream(number, Int(level))
   weather = history.invent(level.years, edit rng)
-  sled_age = level.years - rng.between(3, 9)
-  sled_side: Side = if rng.chance(0.5) { :west } else { :east }
+  sled_age = level.years - dice.between(3, 9, edit rng)
+  sled_side: Side = if dice.chance(0.5, edit rng) { :west } else { :east }
   plan = summers.plan(level.years, sled_age, edit rng)
 
   west_fates = plan.map(summer => summer.fate_on(:west))
