@@ -8,6 +8,7 @@ test "an expedition opens with the surface at one end of the bench, and the sled
   bench = expedition.bench
   expect bench.is_pinned(surface_core) and not bench.is_pinned(sled_core)
   expect bench.end_of(sled_core) == level.years
+  expect bench.sled_in(sled_core) != expedition.valley.sled_age
   expect bench.pieces.any(
     it => it.core == sled_core and it.piece.stripes.any(stripe => stripe.has_sled)
   )
