@@ -15,7 +15,9 @@ match their stripes, until an unbroken bridge runs from today's surface to the s
    a third for using no more than one core over par.
 
 There are three levels of 9,999 valleys each, and the same level and number always give the same
-ice. The lamp gives hints. Every move is saved in the browser, and open tabs share one expedition.
+ice. The lamp gives hints. Every move is saved in the browser, and open tabs share one expedition,
+though each has its own aim and lamp. The surface has the year in which the player set out, by their
+own calendar.
 
     stet run --watch    # serves it at http://127.0.0.1:8080, and needs Node 22.15 or later
     stet test           # the page's tests need Chromium
@@ -23,6 +25,19 @@ ice. The lamp gives hints. Every move is saved in the browser, and open tabs sha
     stet release        # writes the site to site/dist
 
 It's written in Stet, whose pages are experimental. It has been tried only in Chromium.
+
+## Questions for the owner
+
+- **Should a blind guess be harder?** The sled is always in one of seven years near the ruler's end,
+  so a guess earns its star one time in seven. Par is worked out from the dates, and someone who
+  knew how could use it to guess right about one time in five. Hiding par and the number of cores
+  until the end would stop that. A wider range of years would change every valley.
+- **Should a valley count once its answer has been seen?** Setting out in the same valley again
+  gives back the cores and the one try, and editing the save does too. Stars aren't recorded, so
+  nothing stops it. The alternative is to remember finished valleys, and mark a replay.
+- **Should the hints earn the third star?** They can't see the dates, and following them alone takes
+  too many cores in about 12% of First season's valleys, 42% of Old hand's and 70% of Deep ice's.
+  The alternative is a larger allowance over par.
 
 ## The rules that it keeps
 
@@ -33,7 +48,8 @@ they stop at site/src/rules/, short of what the page draws and says.
   layers are always older, and years go missing only at a crust, never more than three in a row.
   Each year back to the sled survives in at least one glacier. (`glacier.stet`, `valley.stet`)
 - *Cores.* A core has every whole layer in the barrel and no other, in order, and each of its pieces
-  is a run of consecutive years. (`core.stet`, `dating.stet`)
+  is a run of consecutive years. The true years that it's given after the answer are those of the
+  layers that it was cut from. (`core.stet`, `dating.stet`, `expedition.stet`)
 - *The drill* takes a core just when the game is under way, one is left, and the spot is new and is
   one that the radar offers. So the cores never go over their limit, and none is given back.
   (`expedition.stet`)
@@ -50,6 +66,8 @@ they stop at site/src/rules/, short of what the page draws and says.
   it gives the sled's true year. That holds because no ash and no run of four snowfalls ever comes
   twice. It leaves out no piece that ties to it. (`expedition.stet`, `dating.stet`, `history.stet`,
   `bridge.stet`)
+- *The flag* loses its question mark just when the bridge reaches the sled, in whichever core, and
+  then has the sled's true year. Drawing it is only tested. (`flag.stet`)
 - *The answer is final.* Once a year is named, no move changes anything. (`expedition.stet`)
 - *The verdict* has the sled's true calendar year, and the stars are as step 4 above says. Naming
   the year that the bridge shows always earns at least two. (`verdict.stet`)
@@ -57,14 +75,16 @@ they stop at site/src/rules/, short of what the page draws and says.
 
 **Checked on every move and on loading a save,** by a check that's proved: a core's deeper pieces
 stay at older years, each gap is 0 to 3 years, nothing hangs off the bench, and the surface stays at
-this year. A save that breaks a rule gives a fresh start. (`bench.stet`)
+this year. The bench accepts every layout that keeps those rules, and a save that breaks one gives a
+fresh start. (`bench.stet`)
 
 **Kept by the compiler:** no view can get at the dates during play. The valley is private to
-`expedition.stet`, and the `only` lines in package.stet stop other files from making it again, or
-from drilling or naming a year in a copy of the game. That trusts the files that those lines name,
-chiefly `expedition.stet`, `logbook.stet` and `game.stet`. A new method of Expedition isn't covered
-by `secrecy.stet` until it's added there. Par, and so the number of cores, is the one thing shown
-during play that's worked out from the dates. None of this stops a player who edits their save.
+`expedition.stet`, and the `only` lines in package.stet stop other files from making it again, from
+writing the save, or from drilling or naming a year in a copy of the game. That trusts the files
+that those lines name, chiefly `expedition.stet`, `logbook.stet` and `game.stet`. A new method of
+Expedition isn't covered by `secrecy.stet` until it's added there. Par, and so the number of cores,
+is the one thing shown during play that's worked out from the dates. None of this stops a player who
+edits their save.
 
 **Only tested:**
 
@@ -76,7 +96,7 @@ during play that's worked out from the dates. None of this stops a player who ed
   par, and one valley is checked in the browser as well.
 - That the sled's core starts at the far end of the bench, and not where it belongs.
 - That both glaciers are missing some years.
-- That the bench accepts every slide and gap that it offers, which part of a core a gap moves, and
+- That every slide and gap that the bench offers is legal, which part of a core a gap moves, and
   where the radar lets the drill go.
 - That every game's save is accepted, and that it's written after each move and shared by tabs.
 - All that the page draws, says and does, including the years on the ruler and the wording of
@@ -88,15 +108,15 @@ during play that's worked out from the dates. None of this stops a player who ed
 site/src/rules/ has the rules, with no vars or views. site/src/paint/ draws the two canvases.
 site/src/game.stet holds the state, and the other files beside it are the views, their layout and
 their words. A saved game holds only the player's moves, so how valleys are made must never change.
-If `atlas.tests` fails, even after an upgrade of Stet's random numbers, mend the generator and leave
-the hashes alone.
+They use only the draws that Stet promises to keep (`dice.stet`). If `atlas.tests` fails, mend the
+generator and leave the hashes alone.
 
 It uses Stet's look, icons and dialogs. These parts might have fitted, and were left:
 
 - extra/sortable puts things in order, but a core slides to a year and its lane is set by its depth.
 - extra/zoomable and extra/gestures would compete with dragging a core. On a narrow screen the
   bench just scrolls.
-- extra/undo: a slide or a gap is undone by doing the opposite, and a drilled core is meant to stay
+- extra/undo: a slide or a gap is easily put back by hand, and a drilled core is meant to stay
   spent.
 - widgets/shortcuts and toasts: the only keys belong to the focused core, and news of the bridge
   stays on the screen.
