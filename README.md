@@ -16,8 +16,8 @@ match their stripes, until an unbroken bridge runs from today's surface to the s
 
 There are three levels of 9,999 valleys each, and the same level and number always give the same
 ice. The lamp gives hints. Every move is saved in the browser, and open tabs share one expedition,
-though each has its own aim and lamp. The surface has the year in which the player set out, by their
-own calendar.
+though each has its own aim, lamp and switch. The surface has the year in which the player set out,
+by their own calendar.
 
     stet run --watch    # serves it at http://127.0.0.1:8080, and needs Node 22.15 or later
     stet test           # the page's tests need Chromium
@@ -26,18 +26,39 @@ own calendar.
 
 It's written in Stet, whose pages are experimental. It has been tried only in Chromium.
 
-## Questions for the owner
+## Links and rafts
 
-- **Should a blind guess be harder?** The sled is always in one of seven years near the ruler's end,
-  so a guess earns its star one time in seven. Par is worked out from the dates, and someone who
-  knew how could use it to guess right about one time in five. Hiding par and the number of cores
-  until the end would stop that. A wider range of years would change every valley.
-- **Should a valley count once its answer has been seen?** Setting out in the same valley again
-  gives back the cores and the one try, and editing the save does too. Stars aren't recorded, so
-  nothing stops it. The alternative is to remember finished valleys, and mark a replay.
-- **Should the hints earn the third star?** They can't see the dates, and following them alone takes
-  too many cores in about 12% of First season's valleys, 42% of Old hand's and 70% of Deep ice's.
-  The alternative is a larger allowance over par.
+Deep cores can be matched with each other first, and brought to the bridge together.
+
+- **Links.** A piece is loose if it isn't green. Loose pieces of different cores link by the rule
+  for ties, and get a dashed blue outline. A link dates nothing: the bridge, the flag and the stars
+  still need the surface.
+- **Scores.** Each core has a score against the bridge, or is "off the bridge". One that has loose
+  stripes beside the selected core's loose stripes also says how many of those match, as in "4 of 7
+  match Core 1". Those stripes get ticks and crosses, and the chart shows their snowfall.
+- **Rafts.** Two or more cores with no green piece, joined by links directly or through one another,
+  are a raft. Sliding one slides them all, until any reaches an end of the bench. A drag keeps the
+  cores that it began with, and Escape puts them all back. A core with a green piece slides alone,
+  is never carried, and doesn't join other cores into a raft, though its loose pieces can link.
+- **Gaps.** − and + move the part of the core below the crust, or the part above if that has no green
+  piece and the lower one is green or at the bench's end. They carry the cores that hang on that
+  part by links, directly or through one another, except any that also hang on the other part. If
+  that won't fit, the other part moves with what hangs on it, unless it has a green piece. If
+  neither can, the button is disabled.
+- **The switch,** "Move linked cores together", is on after a reload and in each new expedition.
+  When it's off, nothing is carried.
+- **The lamp** first points out a piece that would reach the bridge's end or bring it the sled, and
+  says to turn the switch off if linked cores are in the way. Next it names two cores that one slide
+  would put into one raft, even when no cores are left to drill. Only then does it suggest drilling.
+  It never makes a raft by pulling a core out of the bridge or out of another raft, which could go
+  round in circles. So if two rafts would join and the switch is off, it says to turn it on.
+
+## Settled by the owner
+
+- **Par stays on show,** though it's worked out from the dates. It can improve a blind guess from
+  one in seven to about one in five.
+- **Replays stay unmarked.** Setting out in the same valley again gives back the cores and the try.
+- **Hints needn't earn the third star.** They can't see the dates, and often take too many cores.
 
 ## The rules that it keeps
 
