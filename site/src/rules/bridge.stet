@@ -22,25 +22,25 @@ pub fn ties(a: Placed, b: Placed) -> Bool {
   has_ash or to - from >= telling_run
 }
 
-// Whether a piece is from the surface, or ties to one of the pieces that `links` names.
-pub fn joins(pieces: [Placed], links: [Int], placed: Placed) -> Bool {
-  placed.piece.is_from_surface() or links.any(link => ties(pieces[link], placed))
+// Whether a piece is from the surface, or ties to one of the pieces that `tied` names.
+pub fn joins(pieces: [Placed], tied: [Int], placed: Placed) -> Bool {
+  placed.piece.is_from_surface() or tied.any(piece => ties(pieces[piece], placed))
 }
 
 // Gives the places of the pieces that are tied to the surface, each after the one that it ties to.
-pub fn find_links(pieces: [Placed]) -> List<Int> {
-  claim every link in result { 0 <= link < pieces.size }
-  claim every n, link in result { joins(pieces, result[..n], pieces[link]) }
+pub fn find_tied(pieces: [Placed]) -> List<Int> {
+  claim every piece in result { 0 <= piece < pieces.size }
+  claim every n, piece in result { joins(pieces, result[..n], pieces[piece]) }
   claim every i, placed in pieces { result.has(i) or not joins(pieces, result, placed) }
 
-  var links = List<Int>()
-  while next_link(pieces, links) is some(link) { links.push(link) }
-  links
+  var tied = List<Int>()
+  while next_tied(pieces, tied) is some(piece) { tied.push(piece) }
+  tied
 }
 
-fn next_link(pieces: [Placed], links: [Int]) -> Int? {
+fn next_tied(pieces: [Placed], tied: [Int]) -> Int? {
   for i, placed in pieces {
-    if not links.has(i) and joins(pieces, links, placed) { return i }
+    if not tied.has(i) and joins(pieces, tied, placed) { return i }
   }
 
   none
@@ -48,14 +48,14 @@ fn next_link(pieces: [Placed], links: [Int]) -> Int? {
 
 // The sled's column, once the bridge reaches it.
 pub fn find_sled(pieces: [Placed]) -> Int? {
-  claim (result is not none) == any link in find_links(pieces) {
-    any stripe in pieces[link].piece.stripes { stripe.has_sled }
+  claim (result is not none) == any piece in find_tied(pieces) {
+    any stripe in pieces[piece].piece.stripes { stripe.has_sled }
   }
 
-  claim result is none or any link in find_links(pieces) { pieces[link].sled_column() == result }
+  claim result is none or any piece in find_tied(pieces) { pieces[piece].sled_column() == result }
 
-  for link in find_links(pieces) {
-    if pieces[link].sled_column() is some(column) { return column }
+  for piece in find_tied(pieces) {
+    if pieces[piece].sled_column() is some(column) { return column }
   }
 
   none
@@ -71,15 +71,15 @@ pub data Bridge {
 
 pub fn Bridge.of(pieces: [Placed]) -> Bridge {
   claim result.is_tied.size == pieces.size and result.sled_column == find_sled(pieces)
-  claim every i, is_tied in result.is_tied { is_tied == find_links(pieces).has(i) }
+  claim every i, is_tied in result.is_tied { is_tied == find_tied(pieces).has(i) }
   claim every i, placed in pieces { not result.is_tied[i] or placed.end() <= result.length }
   claim result.length == 0
     or any i, placed in pieces { result.is_tied[i] and placed.end() == result.length }
 
-  links = find_links(pieces)
+  tied = find_tied(pieces)
   Bridge {
-    is_tied: List.filled_by(pieces.size, i => links.has(i)),
-    length: links.map(link => pieces[link].end()).max() else 0,
+    is_tied: List.filled_by(pieces.size, i => tied.has(i)),
+    length: tied.map(piece => pieces[piece].end()).max() else 0,
     sled_column: find_sled(pieces),
   }
 }

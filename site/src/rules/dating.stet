@@ -1,6 +1,6 @@
 // Where a piece of ice really belongs, and the proof that a bridge can't put it anywhere else.
 import ./bench { Placed }
-import ./bridge { find_links, find_sled, ties }
+import ./bridge { find_sled, find_tied, ties }
 import ./core { Piece }
 import ./history
 import ./stripe { Stripe, telling_run }
@@ -79,17 +79,17 @@ pub proof fn a_bridge_never_lies(valley: Valley, pieces: [Placed], ages: [Int]) 
   require ages.size == pieces.size
   require every i, placed in pieces { belongs_at(valley, placed.piece, ages[i]) }
   require every placed in pieces { placed.start == 0 or not placed.piece.is_from_surface() }
-  claim every link in find_links(pieces) { pieces[link].start == ages[link] }
+  claim every piece in find_tied(pieces) { pieces[piece].start == ages[piece] }
   claim find_sled(pieces) is none or find_sled(pieces) == valley.sled_age
 
-  // Each link is right because the earlier one that it ties to is.
-  links = find_links(pieces)
-  prove every n in 0..links.size { pieces[links[n]].start == ages[links[n]] } by {
+  // Each tied piece is right because the earlier one that it ties to is.
+  tied = find_tied(pieces)
+  prove every n in 0..tied.size { pieces[tied[n]].start == ages[tied[n]] } by {
     prove every m in 0..n {
-      if ties(pieces[links[m]], pieces[links[n]]) { pieces[links[n]].start == ages[links[n]] }
+      if ties(pieces[tied[m]], pieces[tied[n]]) { pieces[tied[n]].start == ages[tied[n]] }
     } by {
-      if ties(pieces[links[m]], pieces[links[n]]) {
-        a_tie_never_lies(valley, pieces[links[m]], pieces[links[n]], ages[links[n]])
+      if ties(pieces[tied[m]], pieces[tied[n]]) {
+        a_tie_never_lies(valley, pieces[tied[m]], pieces[tied[n]], ages[tied[n]])
       }
     }
   }
