@@ -7,6 +7,7 @@
 
   /* The canvases have these in src/paint/colors.stet. */
   --bridge: #5eeab4;
+  --link: #4da6ff;
   --clash: #ff6b7d;
   --crust: #ffc857;
 

@@ -15,6 +15,7 @@
 .ash { background: linear-gradient(90deg, #d9622b 50%, #9d5cf0 0); }
 .crust { background: linear-gradient(90deg, #1b4a70 10px, var(--crust) 0 14px, #1b4a70 0); }
 .tied { border: 2px solid var(--bridge); background: #1b4a70; }
+.linked { border: 2px dashed var(--link); background: #1b4a70; }
 
 ol { display: grid; gap: 10px; margin: 14px 0; padding-left: 1.3em; }
 ol b { color: var(--crust); }

@@ -7,6 +7,7 @@ pub view Legend() {
     <li><i class="ash"></i>"Ash from one eruption"</li>
     <li><i class="crust"></i>"Melt crust: 0 to 3 years lost"</li>
     <li><i class="tied"></i>"Tied to the bridge"</li>
+    <li><i class="linked"></i>"Linked to another loose piece"</li>
   </ul>
 }
 

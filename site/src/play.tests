@@ -34,6 +34,29 @@ pub fn slide_to(tab: BrowserTab, core: Str, column: Int) {
   for _ in 0..column % 5 { tab.press("right") }
 }
 
+// The year of a core's top stripe.
+pub fn year_of(tab: BrowserTab, core: Str) -> Int {
+  years_of(tab, core).cut(' ').0.to_int() else panic("{core} has no year")
+}
+
+// Takes hold of a core with the pointer, and pulls it to each of these years without letting go.
+pub fn pull(tab: BrowserTab, core: Str, years: [Int]) {
+  tab.hover(handle(core))
+  held = tab.bounding_box(handle(core))
+  bench = tab.bounding_box(css(".bench"))
+  from = year_of(tab, core)
+  tab.pointer_down()
+  for year in years {
+    x = held.x + held.width / 2.0 - bench.x + bench_x(tab, F64(from - year))
+    tab.point_at(css(".bench"), x, held.y + held.height / 2.0 - bench.y)
+  }
+}
+
+pub fn drag_to(tab: BrowserTab, core: Str, year: Int) {
+  pull(tab, core, [year])
+  tab.pointer_up()
+}
+
 // The place on the bench's canvas of a point in a column, where 0.5 is the first column's middle.
 pub fn bench_x(tab: BrowserTab, column: F64) -> F64 {
   tab.bounding_box(css("#bench")).width * column / 34.0

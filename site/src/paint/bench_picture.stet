@@ -5,6 +5,7 @@ import ../rules/bench { Bench }
 import ../rules/bridge { Bridge, Comparison }
 import ../rules/core { Piece }
 import ../rules/flag { Flag }
+import ../rules/links
 import ./colors
 import ./ice
 import ./motion { Motion }
@@ -41,6 +42,7 @@ pub fn Picture.draw(self, pen: Pen, motion: Motion) {
       @bridge.is_tied[i],
       is_selected: placed.core == @selected,
     )
+    if links.is_linked(@bench, @bridge, i) { ice.draw_link_outline(pen, box) }
   }
 }
 

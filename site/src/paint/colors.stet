@@ -5,6 +5,7 @@ pub const snow = "#f2f9ff"
 pub const old_ice = "#1b4a70"
 pub const faint_text = "#8fa9c4"
 pub const bridge = "#5eeab4"
+pub const link = "#4da6ff"
 pub const clash = "#ff6b7d"
 pub const crust = "#ffc857"
 pub const sled = "#e5383b"

@@ -37,6 +37,15 @@ pub fn draw_piece(pen: Pen, piece: Piece, box: Box, is_tied: Bool, is_selected: 
   if piece.stripes[0].is_under_crust { draw_crust(pen, box.x, box.y, box.bottom()) }
 }
 
+// It's dashed, and stands clear of the ice, so that its color isn't all that tells it from a tie.
+pub fn draw_link_outline(pen: Pen, box: Box) {
+  around = Box { x: box.x - 1.0, y: box.y - 2.0, width: box.width + 2.0, height: box.height + 4.0 }
+  pen.set_line_dash([6.0, 5.0])
+  trace_rounded(pen, around, 7.0)
+  stroke(pen, colors.link, 2.0)
+  pen.set_line_dash(List<F64>())
+}
+
 fn draw_glow(pen: Pen, box: Box) {
   pen.save()
   pen.shadow_color = "#bfe3ff"

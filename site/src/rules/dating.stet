@@ -44,32 +44,35 @@ pub fn true_age(valley: Valley, side: Side, piece: Piece) -> Int {
   top.age
 }
 
-// A piece that ties to a well-placed one is well placed too, or history would have repeated itself.
-proof fn a_tie_never_lies(valley: Valley, known: Placed, placed: Placed, age: Int) {
-  require belongs_at(valley, known.piece, known.start) and belongs_at(valley, placed.piece, age)
-  require ties(known, placed)
-  claim placed.start == age
+// Two pieces that tie are their true number of years apart, or history would have repeated itself.
+pub proof fn a_tie_never_lies(valley: Valley, a: Placed, a_age: Int, b: Placed, b_age: Int) {
+  require belongs_at(valley, a.piece, a_age) and belongs_at(valley, b.piece, b_age)
+  require ties(a, b)
+  claim b.start - a.start == b_age - a_age
 
   years = valley.history.years
-  from = max(known.start, placed.start)
-  to = min(known.end(), placed.end())
-  error = age - placed.start
+  from = max(a.start, b.start)
+  to = min(a.end(), b.end())
+  a_error = a_age - a.start
+  b_error = b_age - b.start
 
-  // Wherever the two overlap, the year in that column is just like the one `error` years from it.
+  // Wherever the two overlap, the years that their stripes are really from are just alike.
   prove every column in from..to {
-    0 <= column < years.size
-      and 0 <= column + error < years.size
-      and years[column] == years[column + error]
-      and years[column].ash == known.stripe_in(column).ash
+    0 <= column + a_error < years.size
+      and 0 <= column + b_error < years.size
+      and years[column + a_error] == years[column + b_error]
+      and years[column + a_error].ash == a.piece.stripes[column - a.start].ash
   } by {
-    prove known.stripe_in(column).matches(placed.stripe_in(column))
+    prove a.stripe_in(column).matches(b.stripe_in(column))
   }
 
   if to - from >= telling_run {
-    history.a_run_comes_once(valley.history, to - telling_run, to - telling_run + error)
+    history.a_run_comes_once(valley.history, to - telling_run + a_error, to - telling_run + b_error)
   } else {
-    prove every column in from..to { years[column].ash is none or error == 0 } by {
-      history.an_ash_falls_once(valley.history, column, column + error)
+    prove every column in from..to {
+      years[column + a_error].ash is none or a_error == b_error
+    } by {
+      history.an_ash_falls_once(valley.history, column + a_error, column + b_error)
     }
   }
 }
@@ -89,7 +92,7 @@ pub proof fn a_bridge_never_lies(valley: Valley, pieces: [Placed], ages: [Int]) 
       if ties(pieces[tied[m]], pieces[tied[n]]) { pieces[tied[n]].start == ages[tied[n]] }
     } by {
       if ties(pieces[tied[m]], pieces[tied[n]]) {
-        a_tie_never_lies(valley, pieces[tied[m]], pieces[tied[n]], ages[tied[n]])
+        a_tie_never_lies(valley, pieces[tied[m]], ages[tied[m]], pieces[tied[n]], ages[tied[n]])
       }
     }
   }

@@ -3,8 +3,9 @@
 import ./bench { Bench }
 import ./bridge { Bridge }
 import ./core { Piece, Spot }
-import ./dating { a_bridge_never_lies, belongs_at, true_age, was_cut_at }
+import ./dating { a_bridge_never_lies, a_tie_never_lies, belongs_at, true_age, was_cut_at }
 import ./level { Level }
+import ./links { are_linked }
 import ./par
 import ./summers { Side }
 import ./survey { Survey }
@@ -195,6 +196,19 @@ pub proof fn the_bridge_shows_true_years(expedition: Expedition) {
   }
 
   a_bridge_never_lies(expedition.valley, expedition.bench.pieces, expedition.true_starts)
+}
+
+// Wherever they lie, linked pieces are their true number of years apart.
+pub proof fn a_link_has_the_true_distance(expedition: Expedition, shown: Bridge, a: Int, b: Int) {
+  require shown == expedition.bridge()
+  require 0 <= a < expedition.bench.pieces.size and 0 <= b < expedition.bench.pieces.size
+  require are_linked(expedition.bench, shown, a, b)
+  claim expedition.bench.pieces[b].start - expedition.bench.pieces[a].start
+    == expedition.true_starts[b] - expedition.true_starts[a]
+
+  pieces = expedition.bench.pieces
+  ages = expedition.true_starts
+  a_tie_never_lies(expedition.valley, pieces[a], ages[a], pieces[b], ages[b])
 }
 
 // A player who has put a core where it belongs is never told that it clashes.
