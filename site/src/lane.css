@@ -27,8 +27,11 @@
 }
 .caption.before { translate: -100%; text-align: right; }
 .selected .caption b { color: #fff; }
+.scores { display: flex; gap: 0 10px; }
+.before .scores { justify-content: end; }
+.loose-score { color: var(--link); }
 .score.good { color: var(--bridge); }
-.score.bad { color: var(--clash); }
+.scores .bad { color: var(--clash); }
 
 .gap {
   position: absolute;

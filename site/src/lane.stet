@@ -4,6 +4,8 @@ import page
 import ./game
 import ./lanes
 import ./rules/bench { Bench }
+import ./rules/bridge { Comparison }
+import ./rules/links
 import ./words
 
 // Where a drag began.
@@ -12,11 +14,6 @@ data Grip { pointer: Int, x: F64, column: Int, column_width: F64 }
 fn percent(bench: Bench, columns: Int) -> F64 { 100.0 * F64(columns) / F64(bench.columns) }
 
 pub view Lane(bench: Bench, core: Int) {
-  live start = bench.start_of(core)
-  live end = bench.end_of(core)
-  live is_labeled_before = @start > bench.columns - @end
-  live score = game.bridge.compare(bench, core)
-
   <div
     class="lane"
     role="group"
@@ -25,30 +22,47 @@ pub view Lane(bench: Bench, core: Int) {
     style.top="{lanes.top_of(bench, core)}px"
     style.height="{lanes.tube_height}px"
   >
-    <p
-      class="caption"
-      class.before={@is_labeled_before}
-      style.left="{percent(bench, if @is_labeled_before { @start } else { @end })}%"
-    >
-      <span><b>{words.core_name(core)}</b>" {words.place(bench.spots[core])}"</span>
-      <span
-        class="score"
-        class.good={@score.any(it => it.is_match)}
-        class.bad={@score.any(it => not it.is_match)}
-      >
-        if @score.is_empty() and bench.is_pinned(core) {
-          "fixed at the surface"
-        } else {
-          {words.score(@score)}
-        }
-      </span>
-    </p>
+    <Caption bench={bench} core={core}/>
     <Handle bench={bench} core={core}/>
     for piece in bench.top_piece(core) + 1..=bench.bottom_piece(core) {
       <Gap bench={bench} piece={piece}/>
     }
   </div>
 }
+
+// A core's name and scores, on the side of it that has more room.
+view Caption(bench: Bench, core: Int) {
+  live start = bench.start_of(core)
+  live end = bench.end_of(core)
+  live is_before = @start > bench.columns - @end
+  live score = game.bridge.compare(bench, core)
+  live loose_score = links.compare_loose(bench, game.bridge, core, game.selected)
+
+  <p
+    class="caption"
+    class.before={@is_before}
+    style.left="{percent(bench, if @is_before { @start } else { @end })}%"
+  >
+    <span><b>{words.core_name(core)}</b>" {words.place(bench.spots[core])}"</span>
+    <span class="scores">
+      <span class="score" class.good={is_good(@score)} class.bad={is_bad(@score)}>
+        if @score.is_empty() and bench.is_pinned(core) {
+          "fixed at the surface"
+        } else {
+          {words.score(@score)}
+        }
+      </span>
+      if not @loose_score.is_empty() {
+        <span class="loose-score" class.bad={is_bad(@loose_score)}>
+          {words.loose_score(@loose_score, game.selected)}
+        </span>
+      }
+    </span>
+  </p>
+}
+
+fn is_good(score: [Comparison]) -> Bool { score.any(it => it.is_match) }
+fn is_bad(score: [Comparison]) -> Bool { score.any(it => not it.is_match) }
 
 // Keeps a core in sight on a bench that's wider than its window. It only scrolls sideways, since
 // the player may have scrolled up from the core to watch the chart.

@@ -1,6 +1,6 @@
 // Links and rafts on the page. The first valley's layers are in play.tests.
 import test_tabs { BrowserTab, TestColor, css }
-import ./play { drag_to, drill, open_game }
+import ./play { bench_color, drag_to, drill, handle, open_game, score_of }
 
 with test_tabs
 
@@ -12,10 +12,15 @@ fn with_core_1_at(year: Int) -> BrowserTab {
   tab
 }
 
-// Whether a link's dashes run along the top of a lane, from this column.
+// A core's score against the selected one.
+fn loose_score_of(tab: BrowserTab, core: Str) -> Text {
+  tab.texts(css(".lane[aria-label^='{core},'] .loose-score")).join("")
+}
+
+// Whether a link's dashes run along the bottom of a lane, from this column.
 fn is_outlined(tab: BrowserTab, lane: Int, column: F64) -> Bool {
-  y = 128.0 + 50.0 * F64(lane)
-  [0.2, 0.35, 0.5].any(part => play.bench_color(tab, column + part, y) == link_blue)
+  y = 159.0 + 50.0 * F64(lane)
+  [0.2, 0.35, 0.5].any(part => bench_color(tab, column + part, y) == link_blue)
 }
 
 const link_blue = TestColor { r: 77, g: 166, b: 255, a: 255 }
@@ -29,4 +34,37 @@ test "linked pieces have their own outline, which the legend names" {
   // Neither Core 1's lower piece nor the green one is linked.
   expect not is_outlined(tab, 1, 27.0) and not is_outlined(tab, 0, 2.0)
   expect tab.texts(css(".legend li:has(.linked)")) == ["Linked to another loose piece"]
+}
+
+test "each core that's loose beside the selected one is scored against it" {
+  tab = open_game()
+  drill(tab, "West", 110)
+  expect play.year_of(tab, "Core 1") == 2022
+  expect tab.texts(css(".loose-score")) == ["0 of 5 match Core 1"]
+  expect loose_score_of(tab, "Surface core") == "0 of 5 match Core 1"
+  drag_to(tab, "Core 1", 2010)
+  expect loose_score_of(tab, "Sled core") == "0 of 6 match Core 1"
+  drag_to(tab, "Core 1", 2009)
+  expect tab.texts(css(".loose-score")) == ["4 of 7 match Core 1"]
+  expect score_of(tab, "Core 1") == "off the bridge"
+  expect score_of(tab, "Sled core") == "off the bridge"
+  tab.focus(handle("Sled core"))
+  expect loose_score_of(tab, "Core 1") == "4 of 7 match Sled core"
+  expect loose_score_of(tab, "Sled core") == ""
+}
+
+test "the stripes in that score get ticks and crosses, and their snowfall is charted" {
+  tab = with_core_1_at(2009)
+
+  // The sled core's first four stripes match, and the next three clash. Its lane's top is at 230.
+  tick = bench_color(tab, 23.54, 233.0)
+  cross = bench_color(tab, 26.5, 233.0)
+  expect play.is_snow(tick) and not play.is_snow(bench_color(tab, 23.5, 229.0))
+  expect cross.r > cross.b + 80
+  expect play.is_snow(bench_color(tab, 30.5, 233.0))
+
+  // Its fifth stripe is 8 thick, which is 34 high, and its ninth isn't beside Core 1.
+  is_charted =
+    [(26.3, 79.0), (26.3, 72.0), (30.3, 105.0)].map(((x, y)) => bench_color(tab, x, y).a > 60)
+  expect is_charted == [true, false, false]
 }

@@ -39,8 +39,12 @@ expect lost_between(2004, 2006) == "2005 lost"
 expect lost_between(1998, 2002) == "1999–01 lost"
 
 pub fn score(comparisons: [Comparison]) -> Text {
-  if comparisons.is_empty() { return "no overlap" }
+  if comparisons.is_empty() { return "off the bridge" }
   "{comparisons.count(it => it.is_match)} of {comparisons.size} match"
+}
+
+pub fn loose_score(comparisons: [Comparison], selected: Int) -> Text {
+  "{score(comparisons)} {core_name(selected)}"
 }
 
 pub fn drill_button(aim: Spot, refusal: Refusal?) -> Text {

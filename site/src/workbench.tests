@@ -72,7 +72,7 @@ test "when another core brings the sled to the bridge, the flag stands over that
 
 test "the keys slide a core, and its score follows" {
   tab = open_game()
-  expect score_of(tab, "Sled core") == "no overlap"
+  expect score_of(tab, "Sled core") == "off the bridge"
   slide_to(tab, "Sled core", 0)
   expect score_of(tab, "Sled core") == "1 of 5 match"
   tab.press("left")

@@ -25,6 +25,7 @@ pub fn Picture.draw(self, pen: Pen, motion: Motion) {
   @draw_comparisons(pen)
   @draw_ruler(pen)
   @draw_bridge_chart(pen, motion.bridge_length)
+  @draw_loose_chart(pen)
   for i, placed in @bench.pieces {
     box = @box_of(i, motion)
     if i > 0 and @bench.pieces[i - 1].core == placed.core {
@@ -44,6 +45,8 @@ pub fn Picture.draw(self, pen: Pen, motion: Motion) {
     )
     if links.is_linked(@bench, @bridge, i) { ice.draw_link_outline(pen, box) }
   }
+
+  @draw_loose_marks(pen)
 }
 
 fn Picture.box_of(self, piece: Int, motion: Motion) -> Box {
@@ -79,16 +82,28 @@ fn Picture.draw_comparisons(self, pen: Pen) {
     }
 
     fill_box(pen, beam, "{color}22")
-    draw_mark(pen, beam.middle_x(), chart_bottom + 10.0, is_match)
+    draw_mark(pen, beam.middle_x(), chart_bottom + 10.0, is_match, color)
   }
 }
 
-fn draw_mark(pen: Pen, x: F64, y: F64, is_match: Bool) {
+// A tick or a cross on each loose stripe of another core that's compared with the selected one.
+fn Picture.draw_loose_marks(self, pen: Pen) {
+  for core in 0..@bench.spots.size {
+    y = lanes.top_of(@bench, core) + 3.0
+    for Comparison { column, is_match } in links.compare_loose(@bench, @bridge, core, @selected) {
+      color = if is_match { colors.snow } else { colors.clash }
+      dot(pen, @middle_of(column), y, 6.0, colors.night)
+      draw_mark(pen, @middle_of(column), y, is_match, color)
+    }
+  }
+}
+
+fn draw_mark(pen: Pen, x: F64, y: F64, is_match: Bool, color: Str) {
   if is_match {
-    line(pen, [(x - 3.5, y), (x - 1.0, y + 3.0), (x + 3.5, y - 3.0)], colors.bridge, 2.0)
+    line(pen, [(x - 3.5, y), (x - 1.0, y + 3.0), (x + 3.5, y - 3.0)], color, 2.0)
   } else {
-    line(pen, [(x - 3.0, y - 3.0), (x + 3.0, y + 3.0)], colors.clash, 2.0)
-    line(pen, [(x - 3.0, y + 3.0), (x + 3.0, y - 3.0)], colors.clash, 2.0)
+    line(pen, [(x - 3.0, y - 3.0), (x + 3.0, y + 3.0)], color, 2.0)
+    line(pen, [(x - 3.0, y + 3.0), (x + 3.0, y - 3.0)], color, 2.0)
   }
 }
 
@@ -133,6 +148,24 @@ fn Picture.draw_bridge_chart(self, pen: Pen, grown_length: F64) {
     fill_box(pen, bar, "#2c7f75")
     if stripe.ash is some(ash) {
       draw_volcano(pen, bar.middle_x(), top - 5.0, colors.of_ash(ash))
+    }
+  }
+}
+
+// A bar for each of those loose stripes. It's narrow and clear, since the bridge or a third core may
+// have one in the same column.
+fn Picture.draw_loose_chart(self, pen: Pen) {
+  for core in 0..@bench.spots.size {
+    for Comparison { column, .. } in links.compare_loose(@bench, @bridge, core, @selected) {
+      stripe = links.loose_stripe(@bench, @bridge, core, column) else panic("it was just compared")
+      top = chart_y(ice.share(stripe))
+      width = @column_width() * 0.6
+      bar = Box { x: @middle_of(column) - width / 2.0, y: top, width, height: chart_bottom - top }
+      fill_box(pen, bar, "{colors.link}50")
+      fill_box(pen, Box { ..bar, height: 2.0 }, colors.link)
+      if stripe.ash is some(ash) {
+        draw_volcano(pen, bar.middle_x(), top - 5.0, colors.of_ash(ash))
+      }
     }
   }
 }

@@ -2,6 +2,7 @@
 import ../rules/stripe { Ash }
 
 pub const snow = "#f2f9ff"
+pub const night = "#07111f"
 pub const old_ice = "#1b4a70"
 pub const faint_text = "#8fa9c4"
 pub const bridge = "#5eeab4"

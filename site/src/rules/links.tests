@@ -32,3 +32,14 @@ test "a link dates nothing" {
   expect Bridge.of(bench.pieces)
     == Bridge { is_tied: [true, false, false], length: 6, sled_column: none }
 }
+
+test "two cores are scored where both are loose, leaving out gaps and green pieces" {
+  var bench = bench_of([surface, ("2r 14 |5 8 |11 2", 30, 5), ("8 14 5 11 2 11 5", 60, 5)])
+  expect bench.arrange([0, 5, 7, 10, 5])
+  bridge = Bridge.of(bench.pieces)
+  expect compare_loose(bench, bridge, 2, 1).map(it => (it.column, it.is_match))
+    == [(7, true), (8, false), (10, true), (11, false)]
+  expect compare_loose(bench, bridge, 1, 2) == compare_loose(bench, bridge, 2, 1)
+  expect compare_loose(bench, bridge, 2, 0).is_empty()
+  expect compare_loose(bench, bridge, 2, 2).is_empty()
+}
