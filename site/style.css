@@ -60,6 +60,8 @@ dialog h2 { font-family: var(--font-heading); font-size: 1.4rem; font-weight: 50
   border-bottom: 1px solid var(--edge);
 }
 
+.tools { display: grid; gap: 10px; }
+
 .site { position: sticky; top: 14px; padding: 0; overflow: hidden; }
 
 @media (max-width: 860px) {

@@ -7,7 +7,7 @@ import ./game
 import ./guide { Instructions, Legend }
 import ./rules/verdict { Verdict }
 import ./setup { Setup }
-import ./workbench { Workbench }
+import ./workbench { RaftSwitch, Workbench }
 
 view Page() {
   var is_setting_up = false
@@ -41,7 +41,10 @@ view Camp() {
         <Outcome verdict={verdict}/>
       } else {
         <Coach/>
-        <AnswerForm/>
+        <div class="tools">
+          <AnswerForm/>
+          <RaftSwitch/>
+        </div>
       }
     </div>
     <Workbench/>

@@ -22,6 +22,9 @@ test "doing what the hints say builds the bridge" {
   slide_to(tab, "Core 2", 8)
   expect says(tab, "The bridge reaches back to 2008.", "Drill West from about 12 m")
   drill(tab, "West", 120)
+
+  // Core 3 happens to land in a raft with the sled core, which is left for a hint of its own.
+  tab.click(play.raft_switch)
   slide_to(tab, "Core 3", 16)
   expect says(tab, "The bridge reaches back to 2006.", "Sled core fits somewhere.")
   slide_to(tab, "Sled core", 18)

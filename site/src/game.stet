@@ -7,6 +7,7 @@ import ./rules/core { Spot }
 import ./rules/expedition { CalendarYear, Expedition, sled_core }
 import ./rules/level { Level }
 import ./rules/logbook { Logbook }
+import ./rules/rafts
 import ./rules/summers { Side }
 import ./rules/valley { ValleyNumber }
 
@@ -18,11 +19,14 @@ pub var current = resumed()
 // This goes up when another expedition takes the current one's place, so that views start afresh.
 pub var outing = 0
 
-// The core that's compared with the bridge.
+// The core that's compared with the bridge, and with the loose cores beside it.
 pub var selected = sled_core
 
 // Where the next core would be taken.
 pub var aim = first_aim(@current)
+
+// The switch. Like the lamp, it's this tab's own and isn't saved.
+pub var moves_together = true
 
 pub live truth = @current.truth()
 
@@ -35,7 +39,7 @@ fn resumed() -> Expedition {
   @saved.value?.replay() else Expedition(:novice, 1, this_year())
 }
 
-// Another tab's move in the same expedition leaves this one's aim, hints and typing as they are.
+// Another tab's move in the same expedition leaves this one's aim, hints, switch and typing alone.
 fn catch_up() {
   next = resumed()
   if Logbook.of(next).carries_on(Logbook.of(@current)) { @current = next } else { switch_to(next) }
@@ -61,6 +65,7 @@ fn switch_to(take next: Expedition) {
   @current = next
   @outing += 1
   @selected = sled_core
+  @moves_together = true
   @aim = first_aim(@current)
 }
 
@@ -75,9 +80,16 @@ pub fn drill() -> Bool {
 
 pub fn select(core: Int) { @selected = core }
 
-pub fn slide(core: Int, column: Int) {
+pub fn set_moves_together(is_on: Bool) { @moves_together = is_on }
+
+// The cores that a slide of this one would take along, if it began now.
+pub fn carried_by(core: Int) -> List<Int> {
+  if @moves_together { rafts.raftmates(@bench, @bridge, core) } else { [] }
+}
+
+pub fn slide(core: Int, column: Int, carried: [Int]) {
   @selected = core
-  arrange(@current.bench.with_core_at(core, column))
+  arrange(@current.bench.with_core_at(core, column, carried: carried))
 }
 
 // The layout with the gap above a piece changed by some years, if that's possible.

@@ -69,6 +69,7 @@ test "a guess that's being confirmed is still taken after a slide in another tab
 // Changes all that a tab has of its own, which is never saved.
 fn settle_in(tab: BrowserTab) {
   tab.click("Hints")
+  tab.click(play.raft_switch)
   tab.click("West")
   tab.type("Depth", "120")
   tab.focus(play.handle("Surface core"))
@@ -78,11 +79,12 @@ fn settle_in(tab: BrowserTab) {
 fn own_state(tab: BrowserTab) -> List<Text> {
   [tab.attribute("Hints", "aria-pressed") else "", tab.value("The sled's year")]
     + tab.texts(css(".drill, .selected .caption b"))
+    + [if tab.is_checked(play.raft_switch) { "on" } else { "off" }]
 }
 
 type Move = slide | widen | drill
 
-test "no move in another tab disturbs this one's lamp, year, aim or chosen core" {
+test "no move in another tab disturbs this one's lamp, switch, year, aim or chosen core" {
   set_time_limit(2m)
   first = open_game()
   second = open_game()
@@ -99,7 +101,8 @@ test "no move in another tab disturbs this one's lamp, year, aim or chosen core"
       expect years_of(first, core) == years_of(second, core)
     }
 
-    expect own_state(first) == ["false", "2001", "Drill West 12–22 m", "Surface core"]
+    expect own_state(first) == ["false", "2001", "Drill West 12–22 m", "Surface core", "off"]
+    expect second.is_checked(play.raft_switch)
   }
 }
 
@@ -112,7 +115,7 @@ test "setting out again in another tab starts this one afresh, even in the same 
   first.focus(play.handle("Core 1"))
   set_out(second, "First season", 1)
   wait(1s)
-  expect own_state(first) == ["true", "", "Drill East 0–10 m", "Sled core"]
+  expect own_state(first) == ["true", "", "Drill East 0–10 m", "Sled core", "on"]
 }
 
 test "on New Year's Eve, the surface has the year of the player's own calendar" {

@@ -27,11 +27,11 @@
 }
 .caption.before { translate: -100%; text-align: right; }
 .selected .caption b { color: #fff; }
-.scores { display: flex; gap: 0 10px; }
-.before .scores { justify-content: end; }
-.loose-score { color: var(--link); }
+.line { display: flex; gap: 0 10px; }
+.before .line { justify-content: end; }
+.raft, .loose-score { color: var(--link); }
 .score.good { color: var(--bridge); }
-.scores .bad { color: var(--clash); }
+.line .bad { color: var(--clash); }
 
 .gap {
   position: absolute;

@@ -6,10 +6,11 @@ import ./lanes
 import ./rules/bench { Bench }
 import ./rules/bridge { Comparison }
 import ./rules/links
+import ./rules/rafts
 import ./words
 
-// Where a drag began.
-data Grip { pointer: Int, x: F64, column: Int, column_width: F64 }
+// Where a drag began, and the cores that it took along then.
+data Grip { pointer: Int, x: F64, column: Int, column_width: F64, carried: List<Int> }
 
 fn percent(bench: Bench, columns: Int) -> F64 { 100.0 * F64(columns) / F64(bench.columns) }
 
@@ -37,14 +38,18 @@ view Caption(bench: Bench, core: Int) {
   live is_before = @start > bench.columns - @end
   live score = game.bridge.compare(bench, core)
   live loose_score = links.compare_loose(bench, game.bridge, core, game.selected)
+  live raft_size = 1 + rafts.raftmates(bench, game.bridge, core).size
 
   <p
     class="caption"
     class.before={@is_before}
     style.left="{percent(bench, if @is_before { @start } else { @end })}%"
   >
-    <span><b>{words.core_name(core)}</b>" {words.place(bench.spots[core])}"</span>
-    <span class="scores">
+    <span class="line">
+      <span><b>{words.core_name(core)}</b>" {words.place(bench.spots[core])}"</span>
+      if @raft_size > 1 { <span class="raft">"raft of {@raft_size}"</span> }
+    </span>
+    <span class="line">
       <span class="score" class.good={is_good(@score)} class.bad={is_bad(@score)}>
         if @score.is_empty() and bench.is_pinned(core) {
           "fixed at the surface"
@@ -90,6 +95,7 @@ view Handle(bench: Bench, core: Int) {
       x: event.client_x,
       column: @start,
       column_width: event.width / F64(@length),
+      carried: game.carried_by(core),
     }
   }
 
@@ -97,22 +103,26 @@ view Handle(bench: Bench, core: Int) {
     held = @grip else return
     if held.pointer != event.id { return }
     columns = ((event.client_x - held.x) / held.column_width).round()
-    game.slide(core, held.column + columns.to_int_clamped(-bench.columns, bench.columns))
+    by = columns.to_int_clamped(-bench.columns, bench.columns)
+    game.slide(core, held.column + by, held.carried)
   }
 
   fn put_back() {
-    if @grip.take() is some(held) { game.slide(core, held.column) }
+    if @grip.take() is some(held) { game.slide(core, held.column, held.carried) }
   }
 
   fn press(event: KeyEvent) {
     if event.alt or event.ctrl or event.meta { return }
     step = if event.shift { 5 } else { 1 }
     column = game.current.bench.start_of(core)
+
+    // A key that's pressed during a drag moves that drag's cores, so Escape can still undo it all.
+    carried = @grip?.carried else game.carried_by(core)
     match event.key {
-      "ArrowLeft" => game.slide(core, column - step)
-      "ArrowRight" => game.slide(core, column + step)
-      "Home" => game.slide(core, 0)
-      "End" => game.slide(core, bench.columns)
+      "ArrowLeft" => game.slide(core, column - step, carried)
+      "ArrowRight" => game.slide(core, column + step, carried)
+      "Home" => game.slide(core, 0, carried)
+      "End" => game.slide(core, bench.columns, carried)
       "Escape" => put_back()
       else => return
     }

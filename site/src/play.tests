@@ -16,6 +16,8 @@ pub fn open_game() -> BrowserTab {
   tab
 }
 
+pub const raft_switch = "Move linked cores together"
+
 pub fn handle(core: Str) -> Text { css("[role=slider][aria-label='{core}']") }
 
 // The years that a core lies under, such as "2027 to 2018".

@@ -6,6 +6,8 @@ import ./rules/core { Spot, meters }
 import ./rules/expedition { Refusal, sled_core, surface_core }
 import ./rules/survey { Survey }
 
+pub const raft_switch = "Move linked cores together"
+
 pub fn core_name(core: Int) -> Text {
   if core == surface_core { return "Surface core" }
   if core == sled_core { "Sled core" } else { "Core {core - sled_core}" }

@@ -14,3 +14,5 @@ canvas { position: absolute; inset: 0; width: 100%; height: 100%; }
   text-wrap: balance;
 }
 .welcome b { display: block; margin-bottom: 6px; color: #e6f1fb; font: 400 1.4rem/1.25 var(--font-heading); }
+
+.raft-switch { color: var(--faint); font-size: 13px; font-weight: 400; }

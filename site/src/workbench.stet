@@ -6,6 +6,7 @@ import ./lanes
 import ./paint/bench_picture { Picture }
 import ./paint/motion { Motion }
 import ./paint/pen
+import ./words
 
 pub view Workbench() {
   var width = 0.0
@@ -66,4 +67,16 @@ pub view Workbench() {
       </p>
     }
   </div>
+}
+
+pub view RaftSwitch() {
+  <label class="raft-switch">
+    <input
+      type="checkbox"
+      role="switch"
+      checked={game.moves_together}
+      on.change={game.set_moves_together(checked)}
+    />
+    {words.raft_switch}
+  </label>
 }

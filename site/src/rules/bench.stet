@@ -152,20 +152,51 @@ pub fn Bench.gap_above(self, piece: Int) -> Int? {
   @pieces[piece].start - @pieces[piece - 1].end()
 }
 
-// The starts that the pieces would have if those from `first` to `last` were moved.
-fn Bench.shifted(self, first: Int, last: Int, by: Int) -> List<Int> {
-  List.filled_by(@pieces.size, i => @pieces[i].start + if first <= i <= last { by } else { 0 })
+// Those of a core's pieces whose places in `Bench.pieces` are in `from..to`.
+pub data Stretch { core: Int, from: Int, to: Int }
+
+pub fn Stretch.has(self, i: Int, placed: Placed) -> Bool {
+  placed.core == @core and @from <= i < @to
 }
 
-// The starts with a whole core moved as near to a column as it fits.
-pub fn Bench.with_core_at(self, core: Int, column: Int) -> List<Int> {
-  if @is_pinned(core) { return @starts() }
-  length = @end_of(core) - @start_of(core)
-  @shifted(
-    @top_piece(core),
-    @bottom_piece(core),
-    column.clamp(0, @columns - length) - @start_of(core),
-  )
+pub fn Bench.whole(self, core: Int) -> Stretch { Stretch { core, from: 0, to: @pieces.size } }
+
+// The starts that the pieces would have if a stretch were moved, and some whole cores with it.
+fn Bench.shifted(self, stretch: Stretch, carried: [Int], by: Int) -> List<Int> {
+  List.filled_by(@pieces.size, i => {
+    placed = @pieces[i]
+    placed.start + if stretch.has(i, placed) or carried.has(placed.core) { by } else { 0 }
+  })
+}
+
+// The starts with a whole core moved as near to a column as it and the cores that it carries fit.
+pub fn Bench.with_core_at(self, core: Int, column: Int, carried: [Int] = []) -> List<Int> {
+  spec wanted = column - @start_of(core)
+  spec moved = result[@top_piece(core)] - @start_of(core)
+
+  // They keep in step, and no other core moves.
+  claim result.size == @pieces.size and every i, placed in @pieces {
+    result[i]
+      == placed.start + if placed.core == core or carried.has(placed.core) { moved } else { 0 }
+  }
+
+  // They stay on the bench, and only stop short if one has reached its end or is from the surface.
+  claim every i, placed in @pieces { 0 <= result[i] <= @columns - placed.piece.size() }
+  claim min(0, wanted) <= moved <= max(0, wanted)
+  claim moved == wanted or any i, placed in @pieces {
+    (placed.core == core or carried.has(placed.core))
+      and (placed.piece.is_from_surface()
+        or result[i] == if wanted < 0 { 0 } else { @columns - placed.piece.size() })
+  }
+
+  var by = column - @start_of(core)
+  for placed in @pieces {
+    if placed.core != core and not carried.has(placed.core) { continue }
+    if placed.piece.is_from_surface() { return @starts() }
+    by = by.clamp(-placed.start, @columns - placed.end())
+  }
+
+  @shifted(@whole(core), carried, by)
 }
 
 // The part of a core that makes way when a gap changes.
@@ -184,8 +215,8 @@ pub fn Bench.with_gap_changed(self, piece: Int, by: Int, moving: Part) -> List<I
   can_move_upper = not @is_pinned(core) and @start_of(core) - by >= 0
   can_move_lower = @end_of(core) + by <= @columns
   if can_move_upper and (moving == :upper or not can_move_lower) {
-    return @shifted(@top_piece(core), piece - 1, -by)
+    return @shifted(Stretch { ..@whole(core), to: piece }, [], -by)
   }
 
-  if can_move_lower { @shifted(piece, @bottom_piece(core), by) } else { none }
+  if can_move_lower { @shifted(Stretch { ..@whole(core), from: piece }, [], by) } else { none }
 }

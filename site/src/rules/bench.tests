@@ -20,6 +20,14 @@ test "a core slides with its gaps, as far as the bench's ends" {
   expect bench.with_core_at(0, 5) == bench.starts()
 }
 
+test "carried cores keep in step, until any of them reaches an end" {
+  bench =
+    bench_of([("5 8", 0, 0), ("2 5 |8", 40, 6), ("11 14", 60, 3), ("8 5", 70, 12), ("2", 80, 9)])
+  expect bench.with_core_at(1, 8, carried: [2, 3]) == [0, 8, 10, 5, 14, 9]
+  expect bench.with_core_at(1, 0, carried: [2, 3]) == [0, 3, 5, 0, 9, 9]
+  expect bench.with_core_at(1, 20, carried: [2, 3]) == [0, 12, 14, 9, 18, 9]
+}
+
 test "either part of a core can make way for a gap" {
   bench = two_cores(6)
   expect bench.with_gap_changed(3, 1, :lower) == some([0, 2, 6, 9, 10])
