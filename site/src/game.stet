@@ -94,7 +94,7 @@ pub fn slide(core: Int, column: Int, carried: [Int]) {
 
 // The layout with the gap above a piece changed by some years, if that's possible.
 pub fn with_gap_changed(piece: Int, years: Int) -> List<Int>? {
-  @bridge.with_gap_changed(@current.bench, piece, years)
+  rafts.with_gap_changed(@bench, @bridge, piece, years, @moves_together)
 }
 
 pub fn change_gap(piece: Int, years: Int) {

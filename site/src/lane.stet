@@ -156,32 +156,42 @@ view Handle(bench: Bench, core: Int) {
 // The buttons at the crust above a piece. They stay with the side that won't move, so that they can
 // be pressed again and again.
 view Gap(bench: Bench, piece: Int) {
+  var pressed_at: Int? = none
   live core = bench.pieces[piece].core
   live name = "gap {piece - bench.top_piece(@core)} of {words.core_name(@core)}"
   live years = bench.gap_above(piece) else 0
-  live column = match game.bridge.loose_part(bench, piece) {
-    :upper => bench.pieces[piece].start
-    :lower => bench.pieces[piece - 1].end()
+  live upper_end = bench.pieces[piece - 1].end()
+  live lower_start = bench.pieces[piece].start
+
+  // Carried cores can make the other side move after all. The buttons then stay where they were.
+  live column = match @pressed_at {
+    some(column) if @upper_end <= column <= @lower_start => column
+    else => if game.bridge.loose_part(bench, piece) == :upper { @lower_start } else { @upper_end }
   }
 
-  <div class="gap" style.left="{percent(bench, @column)}%">
+  fn press(years: Int) {
+    @pressed_at = @column
+    game.change_gap(piece, years)
+  }
+
+  <div class="gap" style.left="{percent(bench, @column)}%" on.pointerleave={@pressed_at = none}>
     if game.current.is_over() {
       <span class="lost">"{@years} lost"</span>
     } else {
-      <GapButton piece={piece} years={-1} label="Narrow {@name}">"−"</GapButton>
+      <GapButton piece={piece} years={-1} label="Narrow {@name}" on.press={press(value)}>"−"</GapButton>
       <output aria-label="Years in {@name}">{@years}</output>
-      <GapButton piece={piece} years={1} label="Widen {@name}">"+"</GapButton>
+      <GapButton piece={piece} years={1} label="Widen {@name}" on.press={press(value)}>"+"</GapButton>
     }
   </div>
 }
 
 // It's never really disabled, since it would then drop the keyboard's focus.
-view GapButton(piece: Int, years: Int, label: Str, children: view()) {
+view GapButton(piece: Int, years: Int, label: Str, children: view(), on.press: Int) {
   <button
     class="plain"
     aria-label={label}
     aria-disabled={game.with_gap_changed(piece, years) is none}
-    on.click={game.change_gap(piece, years)}
+    on.click={on.press(years)}
   >
     children()
   </button>

@@ -1,6 +1,7 @@
 import random
 import ./expedition { Expedition }
 import ./level { Level }
+import ./rafts
 import ./samples { bench_of }
 import ./valley { ValleyNumber }
 import ./verdict { Verdict }
@@ -42,7 +43,7 @@ fn presses(bench: Bench, bridge: Bridge, piece: Int, years: Int) -> List<List<In
   core = bench.pieces[piece].core
   var layouts = List<List<Int>>()
   for gap in bench.top_piece(core) + 1..=bench.bottom_piece(core) {
-    layouts.push(bridge.with_gap_changed(bench, gap, years) else continue)
+    layouts.push(rafts.with_gap_changed(bench, bridge, gap, years, false) else continue)
   }
 
   layouts
@@ -116,7 +117,8 @@ fn muddled(level: Level, number: ValleyNumber, seed: Int) -> Expedition {
     starts = if rng.chance(0.3) {
       bench.with_core_at(rng.below(bench.spots.size), rng.below(bench.columns))
     } else {
-      game.bridge().with_gap_changed(bench, rng.below(bench.pieces.size), 1) else continue
+      rafts.with_gap_changed(bench, game.bridge(), rng.below(bench.pieces.size), 1, false)
+        else continue
     }
 
     expect game.arrange(starts)

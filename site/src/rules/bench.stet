@@ -42,9 +42,12 @@ pub type Bench {
     if @pieces[i - 1].core == @pieces[i].core { 0 <= @pieces[i].start - @pieces[i - 1].end() <= 3 }
   }
 
+fn can_lie_at(piece: Piece, start: Int, columns: Size) -> Bool {
+  0 <= start <= columns - piece.size() and (start == 0 or not piece.is_from_surface())
+}
+
 fn is_on_bench(placed: Placed, columns: Size) -> Bool {
-  0 <= placed.start <= columns - placed.piece.size()
-    and (placed.start == 0 or not placed.piece.is_from_surface())
+  can_lie_at(placed.piece, placed.start, columns)
 }
 
 fn are_in_order(upper: Placed, lower: Placed) -> Bool {
@@ -202,21 +205,32 @@ pub fn Bench.with_core_at(self, core: Int, column: Int, carried: [Int] = []) -> 
 // The part of a core that makes way when a gap changes.
 pub type Part = upper | lower
 
-// The starts with the gap above a piece made wider or narrower, or none if it can't be. If the part
-// that should move is stuck, the other one does.
-pub fn Bench.with_gap_changed(self, piece: Int, by: Int, moving: Part) -> List<Int>? {
-  // A gap that's open can always be narrowed.
-  claim if by == -1 and (@gap_above(piece) else 0) > 0 { result is not none }
+pub fn Part.other(self) -> Part {
+  if self == :upper { :lower } else { :upper }
+}
 
+// The pieces of a core on one side of the gap above a piece.
+pub fn Bench.part_of(self, piece: Int, part: Part) -> Stretch {
+  whole = @whole(@pieces[piece].core)
+  if part == :upper { Stretch { ..whole, to: piece } } else { Stretch { ..whole, from: piece } }
+}
+
+// The starts with the gap above a piece made wider or narrower, by moving one part of its core and
+// the cores that that carries. It's none if they won't fit, or the gap can't be that size.
+pub fn Bench.with_gap_changed(
+  self,
+  piece: Int,
+  by: Int,
+  moving: Part,
+  carried: [Int] = [],
+) -> List<Int>? {
   gap = try @gap_above(piece)
   if not (0 <= gap + by <= longest_melt) { return none }
 
-  core = @pieces[piece].core
-  can_move_upper = not @is_pinned(core) and @start_of(core) - by >= 0
-  can_move_lower = @end_of(core) + by <= @columns
-  if can_move_upper and (moving == :upper or not can_move_lower) {
-    return @shifted(Stretch { ..@whole(core), to: piece }, [], -by)
+  starts = @shifted(@part_of(piece, moving), carried, if moving == :upper { -by } else { by })
+  for i, placed in @pieces {
+    if not can_lie_at(placed.piece, starts[i], @columns) { return none }
   }
 
-  if can_move_lower { @shifted(Stretch { ..@whole(core), from: piece }, [], by) } else { none }
+  starts
 }

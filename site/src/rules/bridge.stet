@@ -163,8 +163,3 @@ pub fn Bridge.loose_part(self, bench: Bench, piece: Int) -> Part {
   is_lower_held = is_lower_tied or bench.end_of(core) == bench.columns
   if is_lower_held and not is_upper_tied { :upper } else { :lower }
 }
-
-// What − and + do: the starts with the gap above a piece changed by some years, if that's possible.
-pub fn Bridge.with_gap_changed(self, bench: Bench, piece: Int, years: Int) -> List<Int>? {
-  bench.with_gap_changed(piece, years, @loose_part(bench, piece))
-}

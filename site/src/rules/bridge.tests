@@ -59,24 +59,3 @@ test "a gap moves the part of a core that isn't tied" {
   tied_above = bench_of([(surface, 0, 0), ("2r 14 |8", 30, 5)])
   expect Bridge.of(tied_above.pieces).loose_part(tied_above, 2) == :lower
 }
-
-type Column = Int where 0 <= it <= 20
-
-test "wherever a loose core lies, + moves the part that was to make way, and − undoes it" (
-  column: Column,
-  widened: List<Bool>,
-) {
-  var bench = bench_of([(surface, 0, 0), ("2 5 |8 |11 14", 40, column)])
-  for is_first_gap in widened {
-    piece = if is_first_gap { 2 } else { 3 }
-    before = copy bench
-    bridge = Bridge.of(before.pieces)
-    expect bench.arrange(bridge.with_gap_changed(before, piece, 1) else continue)
-    staying = if bridge.loose_part(before, piece) == :upper { piece } else { piece - 1 }
-    expect bench.pieces[staying].start == before.pieces[staying].start
-
-    // Once a press has brought the core to the bench's end, its other part makes way.
-    if before.end_of(1) < bench.end_of(1) == bench.columns { continue }
-    expect Bridge.of(bench.pieces).with_gap_changed(bench, piece, -1) == before.starts()
-  }
-}

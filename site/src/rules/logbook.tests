@@ -1,3 +1,4 @@
+import ./rafts
 import ./summers { Side }
 
 type Move = drill(Side, u8) | slide(u8, u8) | widen(u8)
@@ -8,8 +9,10 @@ fn make(edit expedition: Expedition, move: Move) {
     :drill(side, top) => expedition.drill(expedition.survey(side).spot_near(Int(top) * 2))
     :slide(core, column) =>
       expedition.arrange(bench.with_core_at(core % bench.spots.size, column % 64))
-    :widen(piece) =>
-      expedition.arrange(bench.with_gap_changed(piece % bench.pieces.size, 1, :lower) else return)
+    :widen(piece) => expedition.arrange(
+      rafts.with_gap_changed(bench, expedition.bridge(), piece % bench.pieces.size, 1, true)
+        else return
+    )
   }
 }
 

@@ -1,17 +1,21 @@
 // Which cores move together, because links join them.
-import ./bench { Bench, Stretch }
+import ./bench { Bench, Part, Stretch }
 import ./bridge { Bridge }
 import ./links { are_linked }
+
+fn has_green(bench: Bench, bridge: Bridge, stretch: Stretch) -> Bool {
+  for i, placed in bench.pieces {
+    if stretch.has(i, placed) and bridge.is_tied[i] { return true }
+  }
+
+  false
+}
 
 // Whether a core has no green piece. Only such a core is ever carried.
 pub fn is_adrift(bench: Bench, bridge: Bridge, core: Int) -> Bool {
   claim result == every i, placed in bench.pieces { placed.core != core or not bridge.is_tied[i] }
 
-  for i, placed in bench.pieces {
-    if placed.core == core and bridge.is_tied[i] { return false }
-  }
-
-  true
+  not has_green(bench, bridge, bench.whole(core))
 }
 
 // Whether a core is linked to a part of another, or to one of the cores that hang on that stretch.
@@ -91,4 +95,47 @@ pub fn raftmates(bench: Bench, bridge: Bridge, core: Int) -> List<Int> {
 
   if not is_adrift(bench, bridge, core) { return [] }
   hanging_on(bench, bridge, bench.whole(core))
+}
+
+// The cores that hang on one part of a core, and not on the other.
+fn carried_by_part(bench: Bench, bridge: Bridge, piece: Int, part: Part) -> List<Int> {
+  held = hanging_on(bench, bridge, bench.part_of(piece, part.other()))
+  hanging_on(bench, bridge, bench.part_of(piece, part)).filter(core => not held.has(core))
+}
+
+// What − and + do: the starts with the gap above a piece changed by some years, if that's possible.
+// `carries` is whether linked cores move together.
+pub fn with_gap_changed(
+  bench: Bench,
+  bridge: Bridge,
+  piece: Int,
+  years: Int,
+  carries: Bool,
+) -> List<Int>? {
+  // No other core moves if it has a green piece, or if the switch is off.
+  claim if result is some(starts) {
+    every i, placed in bench.pieces {
+      starts[i] == placed.start
+        or placed.core == bench.pieces[piece].core
+        or (carries and is_adrift(bench, bridge, placed.core))
+    }
+  }
+
+  first = bridge.loose_part(bench, piece)
+  for part in [first, first.other()] {
+    if part != first and has_green(bench, bridge, bench.part_of(piece, part)) { return none }
+    carried: List<Int> = if carries { carried_by_part(bench, bridge, piece, part) } else { [] }
+    if bench.with_gap_changed(piece, years, part, carried: carried) is some(starts) {
+      return starts
+    }
+  }
+
+  none
+}
+
+// With the switch off, a gap that's open can always be narrowed.
+pub proof fn an_open_gap_can_be_narrowed(bench: Bench, bridge: Bridge, piece: Int) {
+  require bridge == Bridge.of(bench.pieces) and 0 <= piece < bench.pieces.size
+  require (bench.gap_above(piece) else 0) > 0
+  claim with_gap_changed(bench, bridge, piece, -1, false) is not none
 }
