@@ -8,7 +8,7 @@ pub view Coach() {
   // The first season is for learning. After that, a hint has to be asked for.
   var shows_hints = game.current.level == :novice
   live hint = words.hint(
-    advise(game.current.bench, game.bridge, game.current.surveys()),
+    advise(game.current.bench, game.bridge, game.current.surveys(), game.moves_together),
     game.current.bench,
     game.current.cores_left() > 0,
   )

@@ -1,4 +1,4 @@
-import test_tabs { BrowserTab, css }
+import test_tabs { BrowserTab, css, wait }
 import ./play { drill, open_game, slide_to }
 
 with test_tabs
@@ -73,5 +73,50 @@ test "hints can be turned off" {
 test "a hint doesn't ask for a core when there are none left" {
   tab = open_game()
   for n in 1..=7 { drill(tab, "West", 100 + n * 5) }
-  expect says(tab, "The bridge reaches back to 2023.", "The cores have run out")
+  progress = "The bridge reaches back to 2023."
+  expect says(tab, progress, "Core 7 and Sled core share some years.")
+
+  // Once they're all in one raft, there's nothing left to try.
+  lay_out(tab, [0, 5, 18, 14, 23, 14, 23, 16, 23, 16, 23, 17, 23, 17, 23, 17, 23])
+  expect says(tab, progress, "The cores have run out")
+}
+
+// Moves the pieces to these columns, by way of the save.
+fn lay_out(tab: BrowserTab, starts: [Int]) {
+  saved = tab.stored(:local, "expedition") else panic("nothing has been saved")
+  columns = starts.map(start => "{start}").join(",")
+  tab.store(:local, "expedition", saved.cut_text(`"starts"`).0 + `"starts":[` + columns + "]\}")
+  wait(1s)
+}
+
+test "the lamp names two cores that would make a raft, and then suggests drilling" {
+  tab = open_game()
+  drill(tab, "West", 110)
+  expect tab.texts(css(".hint")) == [
+    "Core 1 and Sled core share some years. Drag Core 1 until their stripes match, to make a raft.",
+  ]
+  play.drag_to(tab, "Core 1", 2009)
+  expect tab.has_text(css(".hint"), "Drill East from the surface")
+}
+
+test "the lamp asks for the switch to be on to join two rafts, and off when a raft can't fit" {
+  set_time_limit(2m)
+  tab = open_game()
+  for (side, top) in [("West", 55), ("West", 110), ("East", 170)] { drill(tab, side, top) }
+  tab.click(play.raft_switch)
+  lay_out(tab, [0, 5, 19, 6, 13, 21, 23])
+  expect tab.texts(css(".hint")) == [
+    "Core 3 and Core 2 share some years. Turn on “Move linked cores together” to join their rafts.",
+  ]
+  tab.click(play.raft_switch)
+  expect says(tab, "The bridge reaches back to 2023.", "Core 3 and Core 2 share some years. Drag")
+
+  // Core 2's gap is two years too wide, so the raft would hang off the bench.
+  drill(tab, "East", 0)
+  lay_out(tab, [0, 7, 17, 4, 11, 22, 21, 0])
+  expect tab.texts(css(".hint")) == [
+    "Core 1 could fit, but the cores that it carries leave it no room. Turn off “Move linked cores together”.",
+  ]
+  tab.click(play.raft_switch)
+  expect says(tab, "The bridge reaches back to 2016.", "Core 1 fits somewhere. Drag it")
 }

@@ -86,6 +86,9 @@ pub fn hint(advice: Advice, bench: Bench, has_cores_left: Bool) -> Text {
     :slide(piece, _) => "{core_name(bench.pieces[piece].core)} fits somewhere. Drag it until four stripes in a row match, or a band of ash does."
     :change_gap(piece, _) => "{core_name(bench.pieces[piece].core)} may be missing years at a yellow melt crust. Use − and + until its stripes match on both sides."
     :close_gaps(piece) => "{core_name(bench.pieces[piece].core)} fits somewhere, but its gaps are too wide for it to get there. Use − to close them."
+    :switch_off(piece) => "{core_name(bench.pieces[piece].core)} could fit, but the cores that it carries leave it no room. Turn off “{raft_switch}”."
+    :make_raft(core, other, _) => "{core_name(core)} and {core_name(other)} share some years. Drag {core_name(core)} until their stripes match, to make a raft."
+    :switch_on(core, other) => "{core_name(core)} and {core_name(other)} share some years. Turn on “{raft_switch}” to join their rafts."
     :drill(..) if not has_cores_left => "The cores have run out, so you'll have to guess the rest."
     :drill(from, spot) if from != spot.side => "It stops at a melt crust in {from.title} Glacier, where years may be missing. Drill {spot.side.title} from {start(spot)} to get across."
     :drill(_, spot) =>

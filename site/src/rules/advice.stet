@@ -2,6 +2,7 @@
 import ./bench { Bench, Placed }
 import ./bridge { Bridge, ties }
 import ./core { Spot, depth_step }
+import ./rafts { is_adrift, raftmates }
 import ./stripe { Stripe, telling_run }
 import ./summers { Side }
 import ./survey { Survey }
@@ -16,31 +17,122 @@ pub type Advice =
   | change_gap(piece: Int, column: Int)
   // A piece could join it, but its core's gaps make that too long to slide there.
   | close_gaps(piece: Int)
+  // A piece could join it, but the cores that it would carry leave it no room.
+  | switch_off(piece: Int)
+  // Sliding a core to this column would put it in one raft with another.
+  | make_raft(core: Int, other: Int, column: Int)
+  // It would too, but with the switch off it would leave the raft that it's in.
+  | switch_on(core: Int, other: Int)
   // The bridge ends in `from`, and a core at this spot should carry it on.
   | drill(from: Side, spot: Spot)
 
-pub fn advise(bench: Bench, bridge: Bridge, surveys: [Survey]) -> Advice {
+// `carries` is whether linked cores move together.
+pub fn advise(bench: Bench, bridge: Bridge, surveys: [Survey], carries: Bool) -> Advice {
   if bridge.sled_column is not none { return :name_the_year }
 
   for piece, placed in bench.pieces {
     if bridge.is_tied[piece] { continue }
     column = useful_column(bench, bridge, placed) else continue
-    is_core_tied =
-      bridge.is_tied[bench.top_piece(placed.core)..bench.bottom_piece(placed.core) + 1].has(true)
-    if is_core_tied { return :change_gap(piece, column) }
-    return if can_slide_to(bench, placed, column) {
-      :slide(piece, column)
-    } else {
-      :close_gaps(piece)
+    return how_to_join(bench, bridge, piece, column, carries)
+  }
+
+  raft_to_make(bench, bridge, carries) else where_to_drill(bench, bridge, surveys)
+}
+
+fn how_to_join(bench: Bench, bridge: Bridge, piece: Int, column: Int, carries: Bool) -> Advice {
+  core = bench.pieces[piece].core
+  if not is_adrift(bench, bridge, core) {
+    if not carries or can_join_by_gaps(bench, bridge, piece) { return :change_gap(piece, column) }
+  } else if slid(bench, piece, column, []) is none {
+    if not presses(bench, bridge, core, -1, carries).is_empty() { return :close_gaps(piece) }
+  } else if not carries or slid(bench, piece, column, raftmates(bench, bridge, core)) is not none {
+    return :slide(piece, column)
+  }
+
+  :switch_off(piece)
+}
+
+// The starts after a slide that brings a piece to a column, or none if the slide would stop short.
+fn slid(bench: Bench, piece: Int, column: Int, carried: [Int]) -> List<Int>? {
+  placed = bench.pieces[piece]
+  top = bench.start_of(placed.core) + column - placed.start
+  starts = bench.with_core_at(placed.core, top, carried: carried)
+  if starts[piece] == column { starts } else { none }
+}
+
+// The layouts that one press of − or + on a core can give.
+fn presses(bench: Bench, bridge: Bridge, core: Int, years: Int, carries: Bool) -> List<List<Int>> {
+  var layouts = List<List<Int>>()
+  for piece in bench.top_piece(core) + 1..=bench.bottom_piece(core) {
+    layouts.push(rafts.with_gap_changed(bench, bridge, piece, years, carries) else continue)
+  }
+
+  layouts
+}
+
+fn arranged(bench: Bench, starts: [Int]) -> Bench {
+  var trial = copy bench
+  if not trial.arrange(starts) { panic("the bench refused a move that it offered") }
+  trial
+}
+
+// Whether − and + can tie a piece with the switch on. A core may pick up others as its gaps change,
+// so the presses have to be tried. One way to each layout of its own pieces is enough.
+fn can_join_by_gaps(bench: Bench, before: Bridge, piece: Int) -> Bool {
+  core = bench.pieces[piece].core
+  (from, to) = (bench.top_piece(core), bench.bottom_piece(core) + 1)
+  var layouts: List<List<Int>> = [bench.starts()], tried = 0
+  while tried < layouts.size {
+    trial = arranged(bench, layouts[tried])
+    bridge = Bridge.of(trial.pieces)
+    if bridge.is_tied[piece] and bridge.length >= before.length { return true }
+    for starts in [1, -1].flat_map(years => presses(trial, bridge, core, years, true)) {
+      if not layouts.any(seen => seen[from..to] == starts[from..to]) { layouts.push(starts) }
+    }
+
+    tried += 1
+  }
+
+  false
+}
+
+// A slide that only joins cores, and never parts them, so following these hints comes to an end.
+// The newest core is tried first.
+fn raft_to_make(bench: Bench, bridge: Bridge, carries: Bool) -> Advice? {
+  var with_switch: Advice? = none
+  for core in reverse 0..bench.spots.size {
+    if not is_adrift(bench, bridge, core) { continue }
+    mates = raftmates(bench, bridge, core)
+    for other in 0..bench.spots.size {
+      if other == core or mates.has(other) or not is_adrift(bench, bridge, other) { continue }
+      column = meeting_column(bench, core, mates, other) else continue
+      if carries or mates.is_empty() { return :make_raft(core, other, column) }
+      if with_switch is none { with_switch = :switch_on(core, other) }
     }
   }
 
-  where_to_drill(bench, bridge, surveys)
+  with_switch
 }
 
-fn can_slide_to(bench: Bench, placed: Placed, column: Int) -> Bool {
-  by = column - placed.start
-  bench.start_of(placed.core) + by >= 0 and bench.end_of(placed.core) + by <= bench.columns
+// A column to which a core can slide, with those that it carries, to be in one raft with another.
+fn meeting_column(bench: Bench, core: Int, carried: [Int], other: Int) -> Int? {
+  for piece in bench.top_piece(core)..=bench.bottom_piece(core) {
+    var moved = copy bench.pieces[piece]
+    for target in bench.pieces[bench.top_piece(other)..bench.bottom_piece(other) + 1] {
+      for column in target.start - moved.piece.size() + 1..target.end() {
+        moved.start = column
+        if not ties(moved, target) { continue }
+
+        // There's no raft if the slide would turn one of them green.
+        trial = arranged(bench, slid(bench, piece, column, carried) else continue)
+        if raftmates(trial, Bridge.of(trial.pieces), core).has(other) {
+          return trial.start_of(core)
+        }
+      }
+    }
+  }
+
+  none
 }
 
 fn tied_pieces(bench: Bench, bridge: Bridge) -> List<Int> {

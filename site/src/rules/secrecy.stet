@@ -2,6 +2,8 @@
 import ./advice { advise }
 import ./core { Spot }
 import ./expedition { Expedition }
+import ./links { are_linked, compare_loose }
+import ./rafts { raftmates, with_gap_changed }
 import ./summers { Side }
 import ./verdict { Verdict }
 
@@ -21,16 +23,36 @@ pub proof fn the_same_ice_is_told_the_same(
   core: Int,
   column: Int,
   spot: Spot,
+  carries: Bool,
 ) {
   require look_alike(a, b)
   claim a.bridge() == b.bridge()
   claim a.bridge().compare(a.bench, core) == b.bridge().compare(b.bench, core)
-  claim advise(a.bench, a.bridge(), a.surveys()) == advise(b.bench, b.bridge(), b.surveys())
+  claim advise(a.bench, a.bridge(), a.surveys(), carries)
+    == advise(b.bench, b.bridge(), b.surveys(), carries)
   claim a.year_of(column) == b.year_of(column)
   claim if a.refusal_at(spot) returns one and b.refusal_at(spot) returns other { one == other }
   claim (a.cores_drilled(), a.cores_left(), a.core_limit())
     == (b.cores_drilled(), b.cores_left(), b.core_limit())
   claim a.truth() is none and Verdict.of(a) is none
+}
+
+// `one` and `other` are two pieces for a link, and two cores for a score.
+pub proof fn the_same_ice_links_the_same(
+  a: Expedition,
+  b: Expedition,
+  one: Int,
+  other: Int,
+  years: Int,
+  carries: Bool,
+) {
+  require look_alike(a, b)
+  claim are_linked(a.bench, a.bridge(), one, other) == are_linked(b.bench, b.bridge(), one, other)
+  claim compare_loose(a.bench, a.bridge(), one, other)
+    == compare_loose(b.bench, b.bridge(), one, other)
+  claim raftmates(a.bench, a.bridge(), one) == raftmates(b.bench, b.bridge(), one)
+  claim with_gap_changed(a.bench, a.bridge(), one, years, carries)
+    == with_gap_changed(b.bench, b.bridge(), one, years, carries)
 }
 
 pub proof fn the_same_layout_is_taken_alike(a: Expedition, b: Expedition, starts: [Int]) {

@@ -14,8 +14,12 @@ test "valleys whose sleds differ in age are scored and hinted alike, until the y
       expect young.arrange(starts) and older.arrange(starts)
       expect older.bench == young.bench
       expect older.bridge().compare(older.bench, core) == young.bridge().compare(young.bench, core)
-      expect advise(older.bench, older.bridge(), older.surveys())
-        == advise(young.bench, young.bridge(), young.surveys())
+      expect compare_loose(older.bench, older.bridge(), 1, core)
+        == compare_loose(young.bench, young.bridge(), 1, core)
+      for carries in [true, false] {
+        expect advise(older.bench, older.bridge(), older.surveys(), carries)
+          == advise(young.bench, young.bridge(), young.surveys(), carries)
+      }
     }
   }
 
