@@ -5,6 +5,7 @@ import time
 import ./rules/bridge { Bridge }
 import ./rules/core { Spot }
 import ./rules/expedition { CalendarYear, Expedition, sled_core }
+import ./rules/flag { Flag }
 import ./rules/level { Level }
 import ./rules/logbook { Logbook }
 import ./rules/rafts
@@ -33,6 +34,7 @@ pub live truth = @current.truth()
 // Once the year is named, the cores are shown where they belong.
 pub live bench = @truth?.bench else @current.bench
 pub live bridge = Bridge.of(@bench.pieces)
+pub live flag = Flag.shown(@current)
 
 // A new player starts in a valley that's known to be a good one to learn in.
 fn resumed() -> Expedition {

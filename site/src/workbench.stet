@@ -16,6 +16,7 @@ pub view Workbench() {
   live picture = Picture {
     bench: @bench,
     bridge: game.bridge,
+    flag: game.flag,
     selected: game.selected,
     this_year: game.current.this_year,
     width: @width,

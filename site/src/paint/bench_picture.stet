@@ -14,7 +14,7 @@ import ./ruler { Ruler }
 
 const chart_bottom = ruler_height + chart_height
 
-pub data Picture { bench: Bench, bridge: Bridge, selected: Int, this_year: Int, width: F64 }
+pub data Picture { bench: Bench, bridge: Bridge, flag: Flag, selected: Int, this_year: Int, width: F64 }
 
 fn Picture.column_width(self) -> F64 { @width / F64(@bench.columns) }
 fn Picture.left_of(self, column: Int) -> F64 { F64(column) * @column_width() }
@@ -108,16 +108,15 @@ fn draw_mark(pen: Pen, x: F64, y: F64, is_match: Bool, color: Str) {
 }
 
 fn Picture.draw_ruler(self, pen: Pen) {
-  flag = Flag.of(@bench, @bridge)
   ruler = Ruler {
     this_year: @this_year,
     columns: @bench.columns,
     column_width: @column_width(),
     bridge_length: @bridge.length,
-    flag,
+    flag: @flag,
   }
 
-  ruler.draw(pen, lanes.top_of(@bench, flag.core))
+  ruler.draw(pen, lanes.top_of(@bench, @flag.core))
 }
 
 fn Picture.draw_grid(self, pen: Pen) {

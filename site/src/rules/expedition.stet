@@ -198,6 +198,14 @@ pub proof fn the_bridge_shows_true_years(expedition: Expedition) {
   a_bridge_never_lies(expedition.valley, expedition.bench.pieces, expedition.true_starts)
 }
 
+// With the cores at their true years, the sled is at its own in each core that has it.
+pub proof fn the_truth_shows_the_sled(expedition: Expedition, shown: Bench) {
+  require expedition.truth()?.bench == shown
+  claim every placed in shown.pieces {
+    if placed.sled_column() is some(column) { expedition.year_of(column) == expedition.sled_year() }
+  }
+}
+
 // Wherever they lie, linked pieces are their true number of years apart.
 pub proof fn a_link_has_the_true_distance(expedition: Expedition, shown: Bridge, a: Int, b: Int) {
   require shown == expedition.bridge()

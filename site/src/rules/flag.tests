@@ -10,3 +10,10 @@ test "the flag stays with the sled core until the bridge reaches the sled in any
   expect flag_with_second_sled_at(6) == Flag { core: sled_core, column: 19, is_sure: false }
   expect flag_with_second_sled_at(5) == Flag { core: 2, column: 7, is_sure: true }
 }
+
+test "the answer takes the doubt from the flag, even without a bridge" {
+  var game = Expedition(:novice, 1, 2027)
+  expect Flag.shown(game) == Flag { core: sled_core, column: 32, is_sure: false }
+  game.name_year(2002)
+  expect Flag.shown(game) == Flag { core: sled_core, column: 28, is_sure: true }
+}
