@@ -23,7 +23,8 @@ pub view Setup(on.close) {
 
   <dialog.Dialog aria-label="New expedition" on.close={on.close()}>
     <h2>"New expedition"</h2>
-    <form on.submit={set_out()}>
+    // The browser's own complaint wouldn't give the range, and would cover the one that does.
+    <form novalidate on.submit={set_out()}>
       <fieldset aria-label="Level">
         for choice in Level.all {
           <label class="level">
@@ -41,7 +42,16 @@ pub view Setup(on.close) {
       </fieldset>
       <label>
         "Valley"
-        <input aria-label="Valley" inputmode="numeric" required value={edit @number}/>
+        <input
+          aria-label="Valley"
+          inputmode="numeric"
+          required
+          aria-invalid={@number is none}
+          value={edit @number}
+        />
+        if @number is none {
+          <small class="danger" role="alert">"Pick a valley from 1 to 9,999."</small>
+        }
         <small>"Give a friend the level and this number, and they'll get the same ice."</small>
       </label>
       if not game.current.is_over() and game.current.cores_drilled() > 0 {

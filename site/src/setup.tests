@@ -38,14 +38,21 @@ test "the dialog warns of work that would be lost, and Cancel keeps it" {
   expect tab.is_visible("First season · Valley 1") and tab.count(css(".lane")) == 3
 }
 
-test "a valley that doesn't exist is refused" {
+test "a valley that doesn't exist is refused, with the range" {
   tab = open_game()
   tab.click("New expedition")
+  expect tab.count(css("dialog [role=alert]")) == 0
   for typed in ["", "0", "10000", "ice"] {
     tab.type("Valley", typed)
     tab.click("Set out")
     expect tab.count(role(:dialog)) == 1
+    expect tab.texts(css("dialog [role=alert]")) == ["Pick a valley from 1 to 9,999."]
   }
+
+  tab.type("Valley", "9,999")
+  expect tab.count(css("dialog [role=alert]")) == 0
+  tab.click("Set out")
+  expect tab.is_visible("First season · Valley 9999")
 }
 
 test "after a bridge, the next level is offered" {
