@@ -1,4 +1,4 @@
-import test_tabs { css, role }
+import test_tabs { TestColor, css, role }
 import ./play { open_game }
 
 with test_tabs
@@ -34,4 +34,21 @@ test "the instructions open and close" {
 test "pressing things at random breaks nothing" {
   set_time_limit(3m)
   open_game().run_random_steps(120)
+}
+
+test "the ruler and the chart stay in sight while the deepest of many cores is moved" {
+  set_time_limit(2m)
+  tab = open_game()
+  tab.resize(1366, 768)
+  play.fill_bench(tab)
+  deepest = tab.texts(css(".caption b"))[11]
+  tab.scroll_by(css("#head"), 0.0, 2000.0)
+  tab.press_in(play.handle(deepest), "left")
+  head = tab.bounding_box(css("#head"))
+  core = tab.bounding_box(play.handle(deepest))
+  expect tab.bounding_box(css("#bench")).y < 0.0
+  expect head.y == 0.0 and head.height < core.y and core.y + core.height <= 768.0
+
+  // It has the picture's first bar, which stands on y = 110.
+  expect tab.color_at(css("#head"), 7.0, 108.0) == TestColor { r: 44, g: 127, b: 117, a: 255 }
 }

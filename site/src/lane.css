@@ -8,6 +8,8 @@
   touch-action: none;
   border-radius: 7px;
 }
+/* The focus shouldn't land under the ruler and the chart. */
+.handle, .gap button { scroll-margin: 165px 0 25px; }
 .handle:active { cursor: grabbing; }
 .handle[aria-readonly="true"] { cursor: pointer; touch-action: auto; }
 .handle:focus-visible { outline: 2px solid #fff8; outline-offset: 2px; }

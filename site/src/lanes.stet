@@ -3,6 +3,8 @@ import ./rules/bench { Bench }
 
 pub const ruler_height = 26.0
 pub const chart_height = 84.0
+// The ruler, the chart and the marks under it, which stay in sight as the lanes scroll.
+pub const head_height = ruler_height + chart_height + 15.0
 pub const lane_height = 50.0
 pub const tube_height = 28.0
 
@@ -11,6 +13,11 @@ pub const narrowest_column = 13
 
 const first_lane = ruler_height + chart_height + 20.0
 const fewest_lanes = 6
+
+// Whether the bench is too wide for a frame, and has to scroll inside it.
+pub fn is_cramped(bench: Bench, frame_width: F64) -> Bool {
+  frame_width < F64(bench.columns * narrowest_column)
+}
 
 // Each core has a lane, and deeper ones are lower down, so that a bridge looks like a staircase.
 pub fn order(bench: Bench) -> List<Int> {

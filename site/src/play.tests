@@ -94,6 +94,12 @@ pub fn build_bridge(tab: BrowserTab) {
   slide_to(tab, "Sled core", 18)
 }
 
+// Ten cores from all through a valley of deep ice, beside the two opening ones.
+pub fn fill_bench(tab: BrowserTab) {
+  set_out(tab, "Deep ice", 77)
+  for n in 1..=10 { drill(tab, if n % 2 == 0 { "West" } else { "East" }, n * 35) }
+}
+
 pub fn name_year(tab: BrowserTab, year: Int) {
   tab.type("The sled's year", "{year}")
   tab.click("Date the sled")

@@ -1,6 +1,11 @@
-.bench-scroller { position: relative; overflow-x: auto; padding: 0 4px; }
+.bench-scroller { position: relative; overflow-x: clip; padding: 0 4px; }
+
+/* The head can only stick to what scrolls, so a frame that scrolls sideways scrolls down too. */
+.bench-scroller.cramped { overflow: auto; max-height: max(90svh, 480px); }
+
 .bench { position: relative; }
-canvas { position: absolute; inset: 0; width: 100%; height: 100%; }
+#bench { position: absolute; inset: 0; width: 100%; height: 100%; }
+#head { position: sticky; top: 0; z-index: 2; display: block; width: 100%; background: var(--panel); }
 
 .welcome {
   position: absolute;

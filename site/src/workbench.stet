@@ -8,11 +8,16 @@ import ./paint/motion { Motion }
 import ./paint/pen
 import ./words
 
+// This is in workbench.css too.
+const frame_padding = 4.0
+
 pub view Workbench() {
   var width = 0.0
+  var frame_width = 0.0
   var motion = Motion {}
   live bench = game.bench
   live cores_from_top = lanes.order(@bench)
+  live is_cramped = lanes.is_cramped(@bench, @frame_width)
   live picture = Picture {
     bench: @bench,
     bridge: game.bridge,
@@ -29,11 +34,17 @@ pub view Workbench() {
 
     await next_draw()
     canvas = document.element("canvas#bench")
+    head = document.element("canvas#head")
     goal = Motion.at_rest(@bench, game.bridge.length)
+    height = lanes.height(@bench)
     var seconds = 1.0 / 60.0, last_frame: F64? = none
     loop {
       if pen.prefers_stillness() { @motion = goal } else { @motion.approach(goal, seconds) }
-      @picture.draw(pen.prepare(canvas, @width, lanes.height(@bench)) else return, @motion)
+      @picture.draw(pen.prepare(canvas, @width, height) else return, @motion)
+
+      // The top of the picture is copied to a canvas that sticks to the top of the window.
+      head_pen = pen.prepare(head, @width, lanes.head_height) else return
+      head_pen.draw_image(canvas, 0, 0, @width, height)
       if @motion == goal { return }
 
       now = await Window.next_frame()
@@ -46,7 +57,11 @@ pub view Workbench() {
     ResizeObserver(_ => @width = F64(canvas.client_width)).observe(canvas)
   }
 
-  <div class="bench-scroller">
+  fn follow_frame(frame: HTMLDivElement) {
+    ResizeObserver(_ => @frame_width = F64(frame.offset_width) - 2.0 * frame_padding).observe(frame)
+  }
+
+  <div class="bench-scroller" class.cramped={@is_cramped} on.mount={follow_frame(element)}>
     <div
       class="bench"
       style.min-width="{@bench.columns * lanes.narrowest_column}px"
@@ -58,6 +73,7 @@ pub view Workbench() {
         aria-label="The bench, with a bridge of {game.bridge.length.with_noun("year", "years")}"
         on.mount={follow_width(element)}
       ></canvas>
+      <canvas id="head" aria-hidden="true" style.height="{lanes.head_height}px"></canvas>
       for core in @cores_from_top { <Lane bench={@bench} core={core}/> }
     </div>
     if game.current.cores_drilled() == 0 and not game.current.is_over() {
