@@ -1,4 +1,4 @@
-import test_tabs { TestColor, css, role }
+import test_tabs { BrowserTab, TestColor, css, role, wait }
 import ./play { open_game }
 
 with test_tabs
@@ -51,4 +51,26 @@ test "the ruler and the chart stay in sight while the deepest of many cores is m
 
   // It has the picture's first bar, which stands on y = 110.
   expect tab.color_at(css("#head"), 7.0, 108.0) == TestColor { r: 44, g: 127, b: 117, a: 255 }
+}
+
+// Whether every caption's words lie inside the part of the bench that's scrolled into sight.
+fn are_captions_in_sight(tab: BrowserTab) -> Bool {
+  frame = tab.bounding_box(css(".bench-scroller"))
+  boxes = tab.bounding_boxes(css(".caption .line > *"))
+  expect boxes.size >= 4
+  boxes.all(box => frame.x <= box.x and box.x + box.width <= frame.x + frame.width)
+}
+
+test "no caption is cut off on a phone or in a small window, wherever a raft lies" {
+  set_time_limit(2m)
+  tab = open_game()
+  tab.resize(each(390, 1024), 800)
+  play.drill(tab, "West", 110)
+  play.slide_to(tab, "Core 1", 18)
+  expect tab.texts(css(".loose-score")) == ["4 of 7 match Core 1"]
+  for key in ["left", "shift+left", "shift+left", "Home", "End"] {
+    tab.press(key)
+    wait(1s)
+    expect are_captions_in_sight(tab)
+  }
 }

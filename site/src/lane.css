@@ -1,4 +1,4 @@
-.lane { position: absolute; left: 0; right: 0; transition: top 0.25s; }
+.lane { position: absolute; left: 0; right: 0; display: flex; align-items: center; transition: top 0.25s; }
 
 .handle {
   position: absolute;
@@ -14,22 +14,25 @@
 .handle[aria-readonly="true"] { cursor: pointer; touch-action: auto; }
 .handle:focus-visible { outline: 2px solid #fff8; outline-offset: 2px; }
 
+.indent { flex: none; }
 .caption {
-  position: absolute;
-  top: -1px;
   display: grid;
   margin: 0;
   padding: 0 10px;
   color: var(--faint);
   font-size: 12px;
   line-height: 15px;
-  white-space: nowrap;
   user-select: none;
-  transition: left 0.15s ease-out;
 }
-.caption.before { translate: -100%; text-align: right; }
+.caption.before { text-align: right; }
+.indent, .caption { transition: width 0.15s ease-out; }
+
+/* Above its core, a caption stays in the frame however the bench is scrolled. */
+.cramped .indent { flex-shrink: 1; }
+.cramped .caption { position: sticky; left: 0; right: 0; flex: none; padding: 0 2px; translate: 0 -38px; }
+
 .selected .caption b { color: #fff; }
-.line { display: flex; gap: 0 10px; }
+.line { display: flex; flex-wrap: wrap; gap: 0 10px; }
 .before .line { justify-content: end; }
 .raft, .loose-score { color: var(--link); }
 .score.good { color: var(--bridge); }

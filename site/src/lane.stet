@@ -14,16 +14,17 @@ data Grip { pointer: Int, x: F64, column: Int, column_width: F64, carried: List<
 
 fn percent(bench: Bench, columns: Int) -> F64 { 100.0 * F64(columns) / F64(bench.columns) }
 
-pub view Lane(bench: Bench, core: Int) {
+pub view Lane(bench: Bench, core: Int, is_cramped: Bool) {
   <div
     class="lane"
     role="group"
     aria-label="{words.core_name(core)}, {words.place(bench.spots[core])}"
+    class.cramped={is_cramped}
     class.selected={core == game.selected}
-    style.top="{lanes.top_of(bench, core)}px"
+    style.top="{lanes.top_of(bench, core, is_cramped)}px"
     style.height="{lanes.tube_height}px"
   >
-    <Caption bench={bench} core={core}/>
+    <Caption bench={bench} core={core} is_above={is_cramped}/>
     <Handle bench={bench} core={core}/>
     for piece in bench.top_piece(core) + 1..=bench.bottom_piece(core) {
       <Gap bench={bench} piece={piece}/>
@@ -31,19 +32,21 @@ pub view Lane(bench: Bench, core: Int) {
   </div>
 }
 
-// A core's name and scores, on the side of it that has more room.
-view Caption(bench: Bench, core: Int) {
+// A core's name and scores, on the side of it that has more room, or else above it.
+view Caption(bench: Bench, core: Int, is_above: Bool) {
   live start = bench.start_of(core)
   live end = bench.end_of(core)
-  live is_before = @start > bench.columns - @end
+  live is_before = not is_above and @start > bench.columns - @end
+  live indent = if @is_before { 0 } else if is_above { @start } else { @end }
   live score = game.bridge.compare(bench, core)
   live loose_score = links.compare_loose(bench, game.bridge, core, game.selected)
   live raft_size = 1 + rafts.raftmates(bench, game.bridge, core).size
 
+  <span class="indent" style.width="{percent(bench, @indent)}%"></span>
   <p
     class="caption"
     class.before={@is_before}
-    style.left="{percent(bench, if @is_before { @start } else { @end })}%"
+    style.width={if @is_before { "{percent(bench, @start)}%" } else { "auto" }}
   >
     <span class="line">
       <span><b>{words.core_name(core)}</b>" {words.place(bench.spots[core])}"</span>

@@ -11,12 +11,17 @@ pub const tube_height = 28.0
 // Below this, stripes are too thin to tell apart, and the bench scrolls sideways.
 pub const narrowest_column = 13
 
-const first_lane = ruler_height + chart_height + 20.0
-const fewest_lanes = 6
+// Below this, there's no room for a caption beside its core.
+const narrowest_frame = 600
 
-// Whether the bench is too wide for a frame, and has to scroll inside it.
+const first_lane = ruler_height + chart_height + 20.0
+
+// On a cramped bench, each caption goes above its core. This is in lane.css too.
+const caption_height = 39.0
+
+// Whether a frame is too narrow to show the whole bench, with captions beside the cores.
 pub fn is_cramped(bench: Bench, frame_width: F64) -> Bool {
-  frame_width < F64(bench.columns * narrowest_column)
+  frame_width < F64(max(narrowest_frame, bench.columns * narrowest_column))
 }
 
 // Each core has a lane, and deeper ones are lower down, so that a bridge looks like a staircase.
@@ -24,11 +29,16 @@ pub fn order(bench: Bench) -> List<Int> {
   List.filled_by(bench.spots.size, core => core).sorted_by(core => bench.spots[core].top)
 }
 
-pub fn top_of(bench: Bench, core: Int) -> F64 {
+pub fn top_of(bench: Bench, core: Int, cramped: Bool) -> F64 {
   lane = order(bench).find(core) else panic("there's no such core")
-  first_lane + F64(lane) * lane_height
+  bottom_of_lanes(lane + 1, cramped) - lane_height
 }
 
-pub fn height(bench: Bench) -> F64 {
-  first_lane + F64(max(fewest_lanes, bench.spots.size)) * lane_height
+pub fn height(bench: Bench, cramped: Bool) -> F64 {
+  fewest_lanes = if cramped { 4 } else { 6 }
+  bottom_of_lanes(max(fewest_lanes, bench.spots.size), cramped)
+}
+
+fn bottom_of_lanes(count: Int, cramped: Bool) -> F64 {
+  first_lane + F64(count) * (lane_height + if cramped { caption_height } else { 0.0 })
 }

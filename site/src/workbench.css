@@ -1,7 +1,7 @@
 .bench-scroller { position: relative; overflow-x: clip; padding: 0 4px; }
 
 /* The head can only stick to what scrolls, so a frame that scrolls sideways scrolls down too. */
-.bench-scroller.cramped { overflow: auto; max-height: max(90svh, 480px); }
+.bench-scroller.cramped { overflow: auto; max-height: max(100svh - 140px, 490px); }
 
 .bench { position: relative; }
 #bench { position: absolute; inset: 0; width: 100%; height: 100%; }
@@ -18,6 +18,7 @@
   text-align: center;
   text-wrap: balance;
 }
+.cramped .welcome { top: 330px; }
 .welcome b { display: block; margin-bottom: 6px; color: #e6f1fb; font: 400 1.4rem/1.25 var(--font-heading); }
 
 .raft-switch { color: var(--faint); font-size: 13px; font-weight: 400; }

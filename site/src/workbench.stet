@@ -25,6 +25,7 @@ pub view Workbench() {
     selected: game.selected,
     this_year: game.current.this_year,
     width: @width,
+    is_cramped: @is_cramped,
   }
 
   // This paints whenever the picture changes, and then on each frame until it has come to rest.
@@ -35,8 +36,8 @@ pub view Workbench() {
     await next_draw()
     canvas = document.element("canvas#bench")
     head = document.element("canvas#head")
-    goal = Motion.at_rest(@bench, game.bridge.length)
-    height = lanes.height(@bench)
+    goal = Motion.at_rest(@bench, game.bridge.length, @is_cramped)
+    height = lanes.height(@bench, @is_cramped)
     var seconds = 1.0 / 60.0, last_frame: F64? = none
     loop {
       if pen.prefers_stillness() { @motion = goal } else { @motion.approach(goal, seconds) }
@@ -65,7 +66,7 @@ pub view Workbench() {
     <div
       class="bench"
       style.min-width="{@bench.columns * lanes.narrowest_column}px"
-      style.height="{lanes.height(@bench)}px"
+      style.height="{lanes.height(@bench, @is_cramped)}px"
     >
       <canvas
         id="bench"
@@ -74,7 +75,9 @@ pub view Workbench() {
         on.mount={follow_width(element)}
       ></canvas>
       <canvas id="head" aria-hidden="true" style.height="{lanes.head_height}px"></canvas>
-      for core in @cores_from_top { <Lane bench={@bench} core={core}/> }
+      for core in @cores_from_top {
+        <Lane bench={@bench} core={core} is_cramped={@is_cramped}/>
+      }
     </div>
     if game.current.cores_drilled() == 0 and not game.current.is_over() {
       <p class="welcome">

@@ -14,11 +14,12 @@ import ./ruler { Ruler }
 
 const chart_bottom = ruler_height + chart_height
 
-pub data Picture { bench: Bench, bridge: Bridge, flag: Flag, selected: Int, this_year: Int, width: F64 }
+pub data Picture { bench: Bench, bridge: Bridge, flag: Flag, selected: Int, this_year: Int, width: F64, is_cramped: Bool }
 
 fn Picture.column_width(self) -> F64 { @width / F64(@bench.columns) }
 fn Picture.left_of(self, column: Int) -> F64 { F64(column) * @column_width() }
 fn Picture.middle_of(self, column: Int) -> F64 { @left_of(column) + @column_width() / 2.0 }
+fn Picture.top_of(self, core: Int) -> F64 { lanes.top_of(@bench, core, @is_cramped) }
 
 pub fn Picture.draw(self, pen: Pen, motion: Motion) {
   @draw_grid(pen)
@@ -71,7 +72,7 @@ fn Picture.draw_gap(self, pen: Pen, upper: Box, lower: Box) {
 
 // A beam of color joins each stripe of the selected core to the bar that it's compared with.
 fn Picture.draw_comparisons(self, pen: Pen) {
-  bottom = lanes.top_of(@bench, @selected)
+  bottom = @top_of(@selected)
   for Comparison { column, is_match } in @bridge.compare(@bench, @selected) {
     color = if is_match { colors.bridge } else { colors.clash }
     beam = Box {
@@ -89,7 +90,7 @@ fn Picture.draw_comparisons(self, pen: Pen) {
 // A tick or a cross on each loose stripe of another core that's compared with the selected one.
 fn Picture.draw_loose_marks(self, pen: Pen) {
   for core in 0..@bench.spots.size {
-    y = lanes.top_of(@bench, core) + 3.0
+    y = @top_of(core) + 3.0
     for Comparison { column, is_match } in links.compare_loose(@bench, @bridge, core, @selected) {
       color = if is_match { colors.snow } else { colors.clash }
       dot(pen, @middle_of(column), y, 6.0, colors.night)
@@ -116,11 +117,11 @@ fn Picture.draw_ruler(self, pen: Pen) {
     flag: @flag,
   }
 
-  ruler.draw(pen, lanes.top_of(@bench, @flag.core))
+  ruler.draw(pen, @top_of(@flag.core))
 }
 
 fn Picture.draw_grid(self, pen: Pen) {
-  height = lanes.height(@bench)
+  height = lanes.height(@bench, @is_cramped)
   for column in 0..@bench.columns by 2 {
     strip = Box { x: @left_of(column), y: ruler_height, width: @column_width(), height }
     fill_box(pen, strip, "#9cc8ff08")

@@ -7,11 +7,11 @@ pub data Place { column: F64, y: F64 }
 // There's a place for each piece on the bench.
 pub data Motion { places: List<Place> = [], bridge_length: F64 = 0.0 }
 
-pub fn Motion.at_rest(bench: Bench, bridge_length: Int) -> Motion {
+pub fn Motion.at_rest(bench: Bench, bridge_length: Int, is_cramped: Bool) -> Motion {
   Motion {
     places: bench.pieces.map(placed => Place {
       column: F64(placed.start),
-      y: lanes.top_of(bench, placed.core),
+      y: lanes.top_of(bench, placed.core, is_cramped),
     }),
     bridge_length: F64(bridge_length),
   }
