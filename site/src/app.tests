@@ -27,6 +27,7 @@ test "the instructions open and close" {
   tab = open_game()
   tab.click("How to play")
   expect tab.has_text(role(:dialog), "Mind the crusts.")
+  expect tab.has_text(role(:dialog), "Make rafts.")
   tab.click("Got it")
   expect tab.count(role(:dialog)) == 0
 }
@@ -73,4 +74,37 @@ test "no caption is cut off on a phone or in a small window, wherever a raft lie
     wait(1s)
     expect are_captions_in_sight(tab)
   }
+}
+
+test "on a phone, a sign points to the sled while it's off to the side, and scrolls to it" {
+  set_time_limit(2m)
+  tab = open_game()
+  tab.resize(390, 800)
+  wait(1s)
+  tab.click("Sled 1995? →")
+  wait(1s)
+  core = tab.bounding_box(play.handle("Sled core"))
+  expect core.x + core.width <= 390.0 and tab.count(css(".sled-sign button")) == 0
+
+  play.set_out(tab, "Deep ice", 77)
+  tab.press_in(play.handle("Sled core"), "Home")
+  tab.scroll_by(css(".bench-scroller"), 1000.0, 0.0)
+  wait(1s)
+  expect tab.texts(css(".sled-sign")) == ["← Sled 2017?"]
+}
+
+// The flag itself is painted, but the sign has the same words.
+test "the flag keeps its question mark over a raft, and loses it at the answer" {
+  set_time_limit(2m)
+  tab = open_game()
+  tab.resize(390, 800)
+  play.drill(tab, "West", 110)
+  play.slide_to(tab, "Core 1", 18)
+  tab.scroll_by(css(".bench-scroller"), -1000.0, 0.0)
+  wait(1s)
+  expect tab.count(css(".raft")) == 2 and tab.texts(css(".sled-sign")) == ["Sled 1995? →"]
+  play.set_out(tab, "First season", 1)
+  play.name_year(tab, 2002)
+  tab.click("Name 2002")
+  expect tab.texts(css(".sled-sign")) == ["Sled 1999 →"]
 }

@@ -1,5 +1,6 @@
 // The key to the bench's picture, and the instructions.
 import widgets/dialog
+import ./words
 
 pub view Legend() {
   <ul class="legend" aria-label="Key">
@@ -35,6 +36,13 @@ pub view Instructions(on.close) {
         <b>"Mind the crusts. "</b>
         "Up to three years may be missing at each. Only the other glacier can say how many, "
         "and − and + leave room for them."
+      </li>
+      <li>
+        <b>"Make rafts. "</b>
+        "Loose pieces, which aren't green, link to each other by the same rule, and get a dashed "
+        "blue outline. Linked cores with nothing green are a raft, and slide as one, so you can "
+        "match deep cores first and bring them to the bridge together. − and + carry linked cores "
+        "too, unless you turn off “{words.raft_switch}”. A link alone dates nothing."
       </li>
       <li>
         <b>"Name the year. "</b>

@@ -4,6 +4,7 @@ import ./rules/bench { Bench }
 import ./rules/bridge { Bridge, Comparison }
 import ./rules/core { Spot, meters }
 import ./rules/expedition { Refusal, sled_core, surface_core }
+import ./rules/flag { Flag }
 import ./rules/survey { Survey }
 
 pub const raft_switch = "Move linked cores together"
@@ -25,6 +26,10 @@ pub fn years(bench: Bench, core: Int, this_year: Int) -> Text {
   } else {
     span
   }
+}
+
+pub fn flag(shown: Flag, this_year: Int) -> Text {
+  "{this_year - shown.column}{if shown.is_sure { "" } else { "?" }}"
 }
 
 // The years that are missing between two neighboring layers, if there are any.

@@ -21,4 +21,18 @@
 .cramped .welcome { top: 330px; }
 .welcome b { display: block; margin-bottom: 6px; color: #e6f1fb; font: 400 1.4rem/1.25 var(--font-heading); }
 
+.sled-sign { position: relative; z-index: 3; display: flex; align-items: start; justify-content: end; height: 0; }
+.sled-sign.left { justify-content: start; }
+.sled-sign button {
+  width: auto;
+  min-height: 0;
+  margin-top: -5px;
+  padding: 0 8px;
+  border-radius: 6px;
+  background: #e5383b;
+  box-shadow: 0 0 6px 4px var(--panel);
+  color: #fff;
+  font: 600 12px/24px var(--font-sans);
+}
+
 .raft-switch { color: var(--faint); font-size: 13px; font-weight: 400; }

@@ -14,6 +14,8 @@ const frame_padding = 4.0
 pub view Workbench() {
   var width = 0.0
   var frame_width = 0.0
+  var scrolled = 0.0
+  var width_in_sight = 0.0
   var motion = Motion {}
   live bench = game.bench
   live cores_from_top = lanes.order(@bench)
@@ -59,10 +61,17 @@ pub view Workbench() {
   }
 
   fn follow_frame(frame: HTMLDivElement) {
-    ResizeObserver(_ => @frame_width = F64(frame.offset_width) - 2.0 * frame_padding).observe(frame)
+    ResizeObserver(_ => {
+      @frame_width = F64(frame.offset_width) - 2.0 * frame_padding
+      @width_in_sight = F64(frame.client_width)
+    }).observe(frame)
   }
 
-  <div class="bench-scroller" class.cramped={@is_cramped} on.mount={follow_frame(element)}>
+  if @is_cramped and @width > 0.0 {
+    sled_x = frame_padding + @width * (F64(game.flag.column) + 0.5) / F64(@bench.columns)
+    <SledSign x={sled_x - @scrolled} frame_width={@width_in_sight}/>
+  }
+  <div class="bench-scroller" class.cramped={@is_cramped} on.mount={follow_frame(element)} on.scroll={@scrolled = event.left}>
     <div
       class="bench"
       style.min-width="{@bench.columns * lanes.narrowest_column}px"
@@ -85,6 +94,23 @@ pub view Workbench() {
         "Each stripe is a year, but both glaciers have lost some to warm summers. "
         "Drill cores from each, and slide them together until their stripes match."
       </p>
+    }
+  </div>
+}
+
+// Stands in for the flag while the sled is off to one side. `x` is from the frame's left edge.
+view SledSign(x: F64, frame_width: F64) {
+  live flag = words.flag(game.flag, game.current.this_year)
+
+  <div class="sled-sign" class.left={x < 0.0}>
+    if x < 0.0 or x > frame_width {
+      <button
+        class="plain"
+        title="Scroll to the sled"
+        on.click={document.element(".bench-scroller").scroll_by(left: x - frame_width / 2.0)}
+      >
+        if x < 0.0 { "← Sled {@flag}" } else { "Sled {@flag} →" }
+      </button>
     }
   </div>
 }

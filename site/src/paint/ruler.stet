@@ -2,6 +2,7 @@
 import browser
 import ../lanes { ruler_height }
 import ../rules/flag { Flag }
+import ../words
 import ./colors
 import ./pen { Box, Pen, label, line, trace_rounded }
 
@@ -25,9 +26,7 @@ fn Ruler.label_of(self, column: Int) -> Text? {
   "{year}"
 }
 
-fn Ruler.flag_text(self) -> Text {
-  "{@this_year - @flag.column}{if @flag.is_sure { "" } else { "?" }}"
-}
+fn Ruler.flag_text(self) -> Text { words.flag(@flag, @this_year) }
 
 // The flag's pole goes down to `sled_y`.
 pub fn Ruler.draw(self, pen: Pen, sled_y: F64) {
