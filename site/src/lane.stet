@@ -181,9 +181,13 @@ view Gap(bench: Bench, piece: Int) {
     if game.current.is_over() {
       <span class="lost">"{@years} lost"</span>
     } else {
-      <GapButton piece={piece} years={-1} label="Narrow {@name}" on.press={press(value)}>"−"</GapButton>
+      <GapButton piece={piece} years={-1} label="Narrow {@name}" on.press={press(value)}>
+        "−"
+      </GapButton>
       <output aria-label="Years in {@name}">{@years}</output>
-      <GapButton piece={piece} years={1} label="Widen {@name}" on.press={press(value)}>"+"</GapButton>
+      <GapButton piece={piece} years={1} label="Widen {@name}" on.press={press(value)}>
+        "+"
+      </GapButton>
     }
   </div>
 }

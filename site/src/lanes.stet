@@ -3,6 +3,7 @@ import ./rules/bench { Bench }
 
 pub const ruler_height = 26.0
 pub const chart_height = 84.0
+
 // The ruler, the chart and the marks under it, which stay in sight as the lanes scroll.
 pub const head_height = ruler_height + chart_height + 15.0
 pub const lane_height = 50.0

@@ -97,7 +97,9 @@ pub fn build_bridge(tab: BrowserTab) {
 // Ten cores from all through a valley of deep ice, beside the two opening ones.
 pub fn fill_bench(tab: BrowserTab) {
   set_out(tab, "Deep ice", 77)
-  for n in 1..=10 { drill(tab, if n % 2 == 0 { "West" } else { "East" }, n * 35) }
+  for n in 1..=10 {
+    drill(tab, if n % 2 == 0 { "West" } else { "East" }, n * 35)
+  }
 }
 
 pub fn name_year(tab: BrowserTab, year: Int) {

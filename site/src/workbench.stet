@@ -71,7 +71,12 @@ pub view Workbench() {
     sled_x = frame_padding + @width * (F64(game.flag.column) + 0.5) / F64(@bench.columns)
     <SledSign x={sled_x - @scrolled} frame_width={@width_in_sight}/>
   }
-  <div class="bench-scroller" class.cramped={@is_cramped} on.mount={follow_frame(element)} on.scroll={@scrolled = event.left}>
+  <div
+    class="bench-scroller"
+    class.cramped={@is_cramped}
+    on.mount={follow_frame(element)}
+    on.scroll={@scrolled = event.left}
+  >
     <div
       class="bench"
       style.min-width="{@bench.columns * lanes.narrowest_column}px"

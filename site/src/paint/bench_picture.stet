@@ -14,7 +14,15 @@ import ./ruler { Ruler }
 
 const chart_bottom = ruler_height + chart_height
 
-pub data Picture { bench: Bench, bridge: Bridge, flag: Flag, selected: Int, this_year: Int, width: F64, is_cramped: Bool }
+pub data Picture {
+  bench: Bench,
+  bridge: Bridge,
+  flag: Flag,
+  selected: Int,
+  this_year: Int,
+  width: F64,
+  is_cramped: Bool,
+}
 
 fn Picture.column_width(self) -> F64 { @width / F64(@bench.columns) }
 fn Picture.left_of(self, column: Int) -> F64 { F64(column) * @column_width() }
@@ -152,8 +160,8 @@ fn Picture.draw_bridge_chart(self, pen: Pen, grown_length: F64) {
   }
 }
 
-// A bar for each of those loose stripes. It's narrow and clear, since the bridge or a third core may
-// have one in the same column.
+// A bar for each of those loose stripes. It's narrow and clear, since the bridge or a third core
+// may have one in the same column.
 fn Picture.draw_loose_chart(self, pen: Pen) {
   for core in 0..@bench.spots.size {
     for Comparison { column, .. } in links.compare_loose(@bench, @bridge, core, @selected) {

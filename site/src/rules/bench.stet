@@ -185,6 +185,7 @@ pub fn Bench.with_core_at(self, core: Int, column: Int, carried: [Int] = []) -> 
 
   // They stay on the bench, and only stop short if one has reached its end or is from the surface.
   claim every i, placed in @pieces { 0 <= result[i] <= @columns - placed.piece.size() }
+  claim every i, placed in @pieces { result[i] == 0 or not placed.piece.is_from_surface() }
   claim min(0, wanted) <= moved <= max(0, wanted)
   claim moved == wanted or any i, placed in @pieces {
     (placed.core == core or carried.has(placed.core))
@@ -193,13 +194,45 @@ pub fn Bench.with_core_at(self, core: Int, column: Int, carried: [Int] = []) -> 
   }
 
   var by = column - @start_of(core)
-  for placed in @pieces {
+  for done, placed in @pieces {
+    invariant min(0, wanted) <= by <= max(0, wanted)
+    invariant every it in @pieces[..done] {
+      if it.core == core or carried.has(it.core) { -it.start <= by <= @columns - it.end() }
+    }
+
+    invariant by == wanted or any it in @pieces {
+      (it.core == core or carried.has(it.core))
+        and by == if wanted < 0 { -it.start } else { @columns - it.end() }
+    }
+
     if placed.core != core and not carried.has(placed.core) { continue }
     if placed.piece.is_from_surface() { return @starts() }
     by = by.clamp(-placed.start, @columns - placed.end())
   }
 
   @shifted(@whole(core), carried, by)
+}
+
+// So the bench takes every slide, and none is ever dropped or half made.
+pub proof fn every_slide_is_taken(
+  bench: Bench,
+  core: Int,
+  column: Int,
+  carried: [Int],
+  starts: [Int],
+) {
+  require starts == bench.with_core_at(core, column, carried: carried)
+  claim accepts(bench, starts)
+
+  pieces = bench.pieces
+  prove every i, placed in pieces { starts[i] == 0 or not placed.piece.is_from_surface() }
+  prove every lower in 0..pieces.size {
+    every upper in 0..lower {
+      if pieces[upper].core == pieces[lower].core {
+        starts[lower] - starts[upper] == pieces[lower].start - pieces[upper].start
+      }
+    }
+  }
 }
 
 // The part of a core that makes way when a gap changes.
@@ -224,6 +257,22 @@ pub fn Bench.with_gap_changed(
   moving: Part,
   carried: [Int] = [],
 ) -> List<Int>? {
+  // That part and those cores keep in step, and nothing else moves.
+  claim if result is some(starts) {
+    starts.size == @pieces.size and every i, placed in @pieces {
+      is_moved = carried.has(placed.core)
+        or (placed.core == @pieces[piece].core and (i < piece) == (moving == :upper))
+      starts[i] == placed.start + if not is_moved { 0 } else if moving == :upper { -by } else { by }
+    }
+  }
+
+  // With nothing to carry, an open gap can be narrowed by any part that isn't from the surface.
+  claim if by == -1 and carried.is_empty() and (@gap_above(piece) else 0) > 0 {
+    result is not none
+      or (moving == :upper
+        and any i in @top_piece(@pieces[piece].core)..piece { @pieces[i].piece.is_from_surface() })
+  }
+
   gap = try @gap_above(piece)
   if not (0 <= gap + by <= longest_melt) { return none }
 

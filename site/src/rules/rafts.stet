@@ -4,6 +4,9 @@ import ./bridge { Bridge }
 import ./links { are_linked }
 
 fn has_green(bench: Bench, bridge: Bridge, stretch: Stretch) -> Bool {
+  claim result
+    == any i, placed in bench.pieces { stretch.has(i, placed) and bridge.is_tied.get(i) != false }
+
   for i, placed in bench.pieces {
     if stretch.has(i, placed) and bridge.is_tied[i] { return true }
   }
@@ -13,12 +16,13 @@ fn has_green(bench: Bench, bridge: Bridge, stretch: Stretch) -> Bool {
 
 // Whether a core has no green piece. Only such a core is ever carried.
 pub fn is_adrift(bench: Bench, bridge: Bridge, core: Int) -> Bool {
-  claim result == every i, placed in bench.pieces { placed.core != core or not bridge.is_tied[i] }
+  claim result
+    == every i, placed in bench.pieces { placed.core != core or bridge.is_tied.get(i) == false }
 
   not has_green(bench, bridge, bench.whole(core))
 }
 
-// Whether a core is linked to a part of another, or to one of the cores that hang on that stretch.
+// Whether a core is linked to a stretch of another, or to one of the cores that hang on that.
 fn hangs(bench: Bench, bridge: Bridge, stretch: Stretch, hanging: [Int], core: Int) -> Bool {
   claim result
     == (core != stretch.core and is_adrift(bench, bridge, core) and any a, own in bench.pieces {
@@ -47,7 +51,9 @@ fn hanging_on(bench: Bench, bridge: Bridge, stretch: Stretch) -> List<Int> {
   }
 
   claim every core in 0..bench.spots.size {
-    result.has(core) or not hangs(bench, bridge, stretch, result, core)
+    result.has(core)
+      or (hangs(bench, bridge, stretch, result, core) returns _
+        and not hangs(bench, bridge, stretch, result, core))
   }
 
   var hanging = List<Int>()
@@ -67,7 +73,7 @@ fn next_hanging(bench: Bench, bridge: Bridge, stretch: Stretch, hanging: [Int]) 
 pub fn raftmates(bench: Bench, bridge: Bridge, core: Int) -> List<Int> {
   // A core with a green piece slides alone, and is never carried.
   claim every i, placed in bench.pieces {
-    not bridge.is_tied[i]
+    bridge.is_tied.get(i) != true
       or (not result.has(placed.core) and (placed.core != core or result.is_empty()))
   }
 
@@ -81,12 +87,12 @@ pub fn raftmates(bench: Bench, bridge: Bridge, core: Int) -> List<Int> {
   }
 
   // No core that's linked to the raft is left behind, unless it has a green piece.
-  claim if is_adrift(bench, bridge, core) {
+  claim if is_adrift(bench, bridge, core) returns true {
     every a, own in bench.pieces {
       every b, other in bench.pieces {
         if (other.core == core or result.has(other.core))
-            and are_linked(bench, bridge, a, b)
-            and is_adrift(bench, bridge, own.core) {
+            and are_linked(bench, bridge, a, b) returns true
+            and is_adrift(bench, bridge, own.core) returns true {
           own.core == core or result.has(own.core)
         }
       }
@@ -99,6 +105,8 @@ pub fn raftmates(bench: Bench, bridge: Bridge, core: Int) -> List<Int> {
 
 // The cores that hang on one part of a core, and not on the other.
 fn carried_by_part(bench: Bench, bridge: Bridge, piece: Int, part: Part) -> List<Int> {
+  claim every core in result { is_adrift(bench, bridge, core) }
+
   held = hanging_on(bench, bridge, bench.part_of(piece, part.other()))
   hanging_on(bench, bridge, bench.part_of(piece, part)).filter(core => not held.has(core))
 }
@@ -121,6 +129,15 @@ pub fn with_gap_changed(
     }
   }
 
+  // With the switch off, a gap that's open can always be narrowed.
+  claim if years == -1
+      and not carries
+      and (bench.gap_above(piece) else 0) > 0
+      and Bridge.of(bench.pieces) returns real
+      and bridge == real {
+    result is not none
+  }
+
   first = bridge.loose_part(bench, piece)
   for part in [first, first.other()] {
     if part != first and has_green(bench, bridge, bench.part_of(piece, part)) { return none }
@@ -131,11 +148,4 @@ pub fn with_gap_changed(
   }
 
   none
-}
-
-// With the switch off, a gap that's open can always be narrowed.
-pub proof fn an_open_gap_can_be_narrowed(bench: Bench, bridge: Bridge, piece: Int) {
-  require bridge == Bridge.of(bench.pieces) and 0 <= piece < bench.pieces.size
-  require (bench.gap_above(piece) else 0) > 0
-  claim with_gap_changed(bench, bridge, piece, -1, false) is not none
 }
