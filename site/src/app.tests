@@ -108,3 +108,20 @@ test "the flag keeps its question mark over a raft, and loses it at the answer" 
   tab.click("Name 2002")
   expect tab.texts(css(".sled-sign")) == ["Sled 1999 →"]
 }
+
+test "the sign still points to the sled after the phone has been turned and turned back" {
+  tab = open_game()
+  tab.resize(390, 800)
+  wait(1s)
+  tab.click("Sled 1995? →")
+  for (width, height) in [(800, 390), (390, 800)] {
+    wait(1s)
+    expect tab.count(css(".sled-sign button")) == 0
+    tab.resize(width, height)
+  }
+
+  wait(1s)
+  core = tab.bounding_box(play.handle("Sled core"))
+  expect (core.x + core.width > 390.0) == (tab.count(css(".sled-sign button")) == 1)
+  expect tab.browser_messages().is_empty()
+}

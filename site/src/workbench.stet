@@ -19,7 +19,7 @@ pub view Workbench() {
   var motion = Motion {}
   live bench = game.bench
   live cores_from_top = lanes.order(@bench)
-  live is_cramped = lanes.is_cramped(@bench, @frame_width)
+  live is_cramped = @frame_width > 0.0 and lanes.is_cramped(@bench, @frame_width)
   live picture = Picture {
     bench: @bench,
     bridge: game.bridge,
@@ -64,6 +64,7 @@ pub view Workbench() {
     ResizeObserver(_ => {
       @frame_width = F64(frame.offset_width) - 2.0 * frame_padding
       @width_in_sight = F64(frame.client_width)
+      @scrolled = frame.scroll_left
     }).observe(frame)
   }
 
