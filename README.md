@@ -11,7 +11,9 @@ match their stripes, until an unbroken bridge runs from today's surface to the s
    green piece matches, and that overlap is at least four stripes or has a band of ash.
 3. **Mind the crusts.** A core breaks at each yellow melt crust, where up to three years may be
    missing. − and + leave room for them.
-4. **Name the year.** You get one try. There's a star for the right year, another for a bridge, and
+4. **Make rafts.** Loose cores link to each other by the same rule, and then slide together. See
+   "Links and rafts" below.
+5. **Name the year.** You get one try. There's a star for the right year, another for a bridge, and
    a third for using no more than one core over par.
 
 There are three levels of 9,999 valleys each, and the same level and number always give the same
@@ -53,6 +55,9 @@ Deep cores can be matched with each other first, and brought to the bridge toget
   It never makes a raft by pulling a core out of the bridge or out of another raft, which could go
   round in circles. So if two rafts would join and the switch is off, it says to turn it on.
 
+The ruler and the chart stay in sight as the lanes scroll. In a narrow window, each caption goes
+above its core, and a sign points to the sled while it's off to the side.
+
 ## Settled by the owner
 
 - **Par stays on show,** though it's worked out from the dates. It can improve a blind guess from
@@ -78,19 +83,30 @@ they stop at site/src/rules/, short of what the page draws and says.
   once, and says whether the two match. Stripes match just when their years had the same snowfall
   and ash, so a core at its true years never shows a clash. (`bridge.stet`, `history.stet`,
   `expedition.stet`)
+- *A score between two cores* counts each column in which both have a loose stripe, once, and says
+  whether the two match. (`links.stet`)
+- *Links never lie.* Linked pieces are their true number of years apart, wherever they are on the
+  bench. That matching pieces do link is only tested. (`expedition.stet`, `dating.stet`)
+- *Rafts.* A core's raft has just the cores that links join to it, directly or through one another,
+  and none with a green piece. A slide moves a core and those that it's given to carry by the same
+  number of years, and moves no other. It stops short only at an end of the bench or for a core from
+  the surface, and the bench always accepts it. That the page gives it the raft, or with the switch
+  off nothing, is only tested. (`rafts.stet`, `bench.stet`)
+- *− and +* never move another core that has a green piece. With the switch off they move no other
+  core at all, and an open gap can always be narrowed. (`rafts.stet`)
 - *The dates stay hidden.* Two games with the same level, ruler, bench, radar and par get the same
-  scores, bridge, hints and refusals, whatever their dates are. They still look the same after any
-  slide or gap, and after drilling a core that looks the same in both. Cores and radar are made from
-  the stripes alone, and the truth isn't given out before a year is named. (`secrecy.stet`,
-  `expedition.stet`)
+  scores, bridge, links, rafts, hints and refusals, whatever their dates are. They still look the
+  same after any slide or gap, and after drilling a core that looks the same in both. Cores and radar
+  are made from the stripes alone, and the truth isn't given out before a year is named.
+  (`secrecy.stet`, `expedition.stet`)
 - *The bridge never lies.* Each tied piece is at its true years, and if the bridge reaches the sled,
   it gives the sled's true year. That holds because no ash and no run of four snowfalls ever comes
   twice. It leaves out no piece that ties to it. (`expedition.stet`, `dating.stet`, `history.stet`,
   `bridge.stet`)
-- *The flag* loses its question mark just when the bridge reaches the sled, in whichever core, and
-  then has the sled's true year. Drawing it is only tested. (`flag.stet`)
+- *The flag* loses its question mark just when the bridge reaches the sled, in whichever core, or a
+  year has been named, and then has the sled's true year. Drawing it is only tested. (`flag.stet`)
 - *The answer is final.* Once a year is named, no move changes anything. (`expedition.stet`)
-- *The verdict* has the sled's true calendar year, and the stars are as step 4 above says. Naming
+- *The verdict* has the sled's true calendar year, and the stars are as step 5 above says. Naming
   the year that the bridge shows always earns at least two. (`verdict.stet`)
 - *A save* that's accepted gives back the same cores, layout and answer. (`logbook.stet`)
 
@@ -110,23 +126,25 @@ edits their save.
 **Only tested:**
 
 - That every valley can be won. All 29,997 are played by the hints alone, with the page's own moves,
-  and each is bridged and dated before its cores run out.
-- That the hints can still be followed after stray cores, slides and wrong gaps. Some 6,000 such
-  games are won too, once the wasted cores are given back.
+  starting with the switch on and with it off. Each is bridged and dated before its cores run out.
+- That the hints can still be followed after stray cores, slides, rafts and wrong gaps. Some 6,000
+  such games are won too, both ways, once the wasted cores are given back.
+- That with the switch on, the lamp doesn't suggest drilling while a loose core's drag could make a
+  raft.
 - That a valley never changes. `atlas.tests` has a hash of all 29,997, with their opening cores and
   par, and one valley is checked in the browser as well.
 - That the sled's core starts at the far end of the bench, and not where it belongs.
 - That both glaciers are missing some years.
-- That every slide and gap that the bench offers is legal, which part of a core a gap moves, and
-  where the radar lets the drill go.
+- That every gap that the bench offers is legal, which part of a core it moves and which cores that
+  carries, and where the radar lets the drill go.
 - That every game's save is accepted, and that it's written after each move and shared by tabs.
 - All that the page draws, says and does, including the years on the ruler and the wording of
   scores, hints and the verdict. Its tests use the pointer, touch and the keys, and read back its
-  words and pixels of both canvases.
+  words and pixels of its canvases.
 
 ## The code
 
-site/src/rules/ has the rules, with no vars or views. site/src/paint/ draws the two canvases.
+site/src/rules/ has the rules, with no vars or views. site/src/paint/ draws the valley and the bench.
 site/src/game.stet holds the state, and the other files beside it are the views, their layout and
 their words. A saved game holds only the player's moves, so how valleys are made must never change.
 They use only the draws that Stet promises to keep (`dice.stet`). If `atlas.tests` fails, mend the
