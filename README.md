@@ -17,9 +17,9 @@ match their stripes, until an unbroken bridge runs from today's surface to the s
    a third for using no more than one core over par.
 
 There are three levels of 9,999 valleys each, and the same level and number always give the same
-ice. The lamp gives hints. Every move is saved in the browser, and open tabs share one expedition,
-though each has its own aim, lamp and switch. The surface has the year in which the player set out,
-by their own calendar.
+ice. The lamp gives hints, and Undo takes back a slip. Every move is saved in the browser, and open
+tabs share one expedition, though each has its own aim, lamp and switch. The surface has the year in
+which the player set out, by their own calendar.
 
     stet run --watch    # serves it at http://127.0.0.1:8080, and needs Node 22.15 or later
     stet test           # the page's tests need Chromium
@@ -57,6 +57,24 @@ Deep cores can be matched with each other first, and brought to the bridge toget
 
 The ruler and the chart stay in sight as the lanes scroll. In a narrow window, each caption goes
 above its core, and a sign points to the sled while it's off to the side.
+
+## Undo
+
+The button by the switch puts the cores back as they lay before the last move, gaps and all, and
+selects the core that was moved. So does Ctrl+Z or Cmd+Z, except in a text box or under a dialog.
+Further presses go further back, for up to 1,000 moves. There's no redo, and it costs no stars.
+
+- **A move** is a whole drag, a key press that slides a core, or a press of − or +, unless it leaves
+  everything where it was. What a key or a second finger does during a drag is part of that move.
+- **Carried cores** go back too, whichever way the switch is now. The switch, the lamp and the aim
+  stay as they are. What Undo leaves is saved, and shown in other tabs.
+- **Drilling isn't taken back.** Earlier moves still can be, and the new core stays where it lies.
+- **It's disabled** with nothing to take back and during a drag, and is gone once a year is named.
+- **A tab forgets its moves** at a reload, in a new expedition, and as soon as another tab changes
+  the bench. That includes drilling there, and a drag there that's later called off. A drag that's
+  under way here at that moment is forgotten too.
+- **The keys follow it.** If a core has the keyboard's focus, that passes to the core that Undo
+  selects. A narrow bench scrolls sideways to that core.
 
 ## Settled by the owner
 
