@@ -116,6 +116,18 @@ test "a drag doesn't pick up a core that it passes, even with the keys" {
   expect pair(tab) == (2012, 2005)
 }
 
+// The sled core has room to go this way, so it would if it were picked up.
+test "a drag that passes its links a year at a time leaves the other core where it lies" {
+  tab = with_core_1_at(2007)
+  always(
+    () => year_of(tab, "Sled core") == 2005,
+    () => pull(tab, "Core 1", [2008, 2009, 2010, 2011, 2012, 2013]),
+  )
+
+  tab.pointer_up()
+  expect pair(tab) == (2013, 2005)
+}
+
 // Core 1, Core 3 and the sled core are a raft, four years from where they belong.
 fn with_raft_of_three() -> BrowserTab {
   tab = with_core_1_at(2009)
