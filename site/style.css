@@ -61,6 +61,7 @@ dialog h2 { font-family: var(--font-heading); font-size: 1.4rem; font-weight: 50
 }
 
 .tools { display: grid; gap: 10px; }
+.moving { display: flex; align-items: center; gap: 8px; }
 
 .site { position: sticky; top: 14px; padding: 0; overflow: hidden; }
 

@@ -7,7 +7,7 @@ import ./game
 import ./guide { Instructions, Legend }
 import ./rules/verdict { Verdict }
 import ./setup { Setup }
-import ./workbench { RaftSwitch, Workbench }
+import ./workbench { RaftSwitch, UndoButton, Workbench }
 
 view Page() {
   var is_setting_up = false
@@ -43,7 +43,10 @@ view Camp() {
         <Coach/>
         <div class="tools">
           <AnswerForm/>
-          <RaftSwitch/>
+          <div class="moving">
+            <RaftSwitch/>
+            <UndoButton/>
+          </div>
         </div>
       }
     </div>

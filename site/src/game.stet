@@ -8,6 +8,7 @@ import ./rules/expedition { CalendarYear, Expedition, sled_core }
 import ./rules/flag { Flag }
 import ./rules/level { Level }
 import ./rules/logbook { Logbook }
+import ./rules/moves { Moves }
 import ./rules/rafts
 import ./rules/summers { Side }
 import ./rules/valley { ValleyNumber }
@@ -29,6 +30,10 @@ pub var aim = first_aim(@current)
 // The switch. Like the lamp, it's this tab's own and isn't saved.
 pub var moves_together = true
 
+// What Undo can take back. That's this tab's own too.
+var recent = Moves()
+pub live can_undo = @recent.can_undo(@current)
+
 pub live truth = @current.truth()
 
 // Once the year is named, the cores are shown where they belong.
@@ -43,6 +48,7 @@ fn resumed() -> Expedition {
 
 // Another tab's move in the same expedition leaves this one's aim, hints, switch and typing alone.
 fn catch_up() {
+  @recent.forget()
   next = resumed()
   if Logbook.of(next).carries_on(Logbook.of(@current)) { @current = next } else { switch_to(next) }
 }
@@ -68,6 +74,7 @@ fn switch_to(take next: Expedition) {
   @outing += 1
   @selected = sled_core
   @moves_together = true
+  @recent = Moves()
   @aim = first_aim(@current)
 }
 
@@ -89,9 +96,17 @@ pub fn carried_by(core: Int) -> List<Int> {
   if @moves_together { rafts.raftmates(@bench, @bridge, core) } else { [] }
 }
 
+// All that's moved between these two calls is one move.
+pub fn take_hold(core: Int) {
+  @selected = core
+  @recent.take_hold(core)
+}
+
+pub fn let_go(core: Int) { @recent.let_go(core, @current.bench) }
+
 pub fn slide(core: Int, column: Int, carried: [Int]) {
   @selected = core
-  arrange(@current.bench.with_core_at(core, column, carried: carried))
+  arrange(core, @current.bench.with_core_at(core, column, carried: carried))
 }
 
 // The layout with the gap above a piece changed by some years, if that's possible.
@@ -101,7 +116,12 @@ pub fn with_gap_changed(piece: Int, years: Int) -> List<Int>? {
 
 pub fn change_gap(piece: Int, years: Int) {
   @selected = @current.bench.pieces[piece].core
-  arrange(with_gap_changed(piece, years) else return)
+  arrange(@selected, with_gap_changed(piece, years) else return)
+}
+
+pub fn undo() {
+  @selected = @recent.undo(edit @current) else return
+  save()
 }
 
 pub fn name_year(year: CalendarYear) {
@@ -109,6 +129,9 @@ pub fn name_year(year: CalendarYear) {
   save()
 }
 
-fn arrange(starts: [Int]) {
-  if starts != @current.bench.starts() and @current.arrange(starts) { save() }
+fn arrange(core: Int, starts: [Int]) {
+  before = @current.bench.starts()
+  if starts == before or not @current.arrange(starts) { return }
+  @recent.note(core, before, @current.bench)
+  save()
 }

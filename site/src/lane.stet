@@ -92,7 +92,7 @@ view Handle(bench: Bench, core: Int) {
 
   fn take_hold(event: PointerEvent) {
     if event.button != 0 { return }
-    game.select(core)
+    game.take_hold(core)
     @grip = Grip {
       pointer: event.id,
       x: event.client_x,
@@ -110,8 +110,15 @@ view Handle(bench: Bench, core: Int) {
     game.slide(core, held.column + by, held.carried)
   }
 
+  fn let_go() {
+    @grip = none
+    game.let_go(core)
+  }
+
   fn put_back() {
-    if @grip.take() is some(held) { game.slide(core, held.column, held.carried) }
+    held = @grip else return
+    game.slide(core, held.column, held.carried)
+    let_go()
   }
 
   fn press(event: KeyEvent) {
@@ -150,7 +157,7 @@ view Handle(bench: Bench, core: Int) {
     on.focus={game.select(core)}
     on.pointerdown={take_hold(event)}
     on.pointermove={follow(event)}
-    on.pointerup={@grip = none}
+    on.pointerup={let_go()}
     on.pointercancel={put_back()}
     on.keydown={press(event)}
   ></div>

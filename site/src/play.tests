@@ -94,6 +94,35 @@ pub fn build_bridge(tab: BrowserTab) {
   slide_to(tab, "Sled core", 18)
 }
 
+// Core 1 has West's ages 14 to 21, a crust, and then 23 to 25. Its lane is above the sled core's.
+pub fn with_core_1_at(year: Int) -> BrowserTab {
+  tab = open_game()
+  drill(tab, "West", 110)
+  drag_to(tab, "Core 1", year)
+  tab
+}
+
+// The years of Core 1 and the sled core.
+pub fn pair(tab: BrowserTab) -> (Int, Int) { (year_of(tab, "Core 1"), year_of(tab, "Sled core")) }
+
+pub fn rafts(tab: BrowserTab) -> List<Text> { tab.texts(css(".raft")) }
+
+// A core's score against the selected one.
+pub fn loose_score_of(tab: BrowserTab, core: Str) -> Text {
+  tab.texts(css(".lane[aria-label^='{core},'] .loose-score")).join("")
+}
+
+// Core 1, Core 3 and the sled core are a raft, four years from where they belong.
+pub fn with_raft_of_three() -> BrowserTab {
+  tab = with_core_1_at(2009)
+  tab.click("Widen gap 1 of Core 1")
+  drill(tab, "East", 0)
+  expect tab.texts(css(".coach h2")) == ["The bridge reaches back to 2017."]
+  drill(tab, "West", 55)
+  expect year_of(tab, "Core 3") == 2016 and rafts(tab) == List.filled(3, "raft of 3")
+  tab
+}
+
 // Ten cores from all through a valley of deep ice, beside the two opening ones.
 pub fn fill_bench(tab: BrowserTab) {
   set_out(tab, "Deep ice", 77)

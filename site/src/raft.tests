@@ -1,28 +1,11 @@
 // Links and rafts on the page. The first valley's layers are in play.tests.
 import test_tabs { BrowserTab, TestColor, css }
 import ./play {
-  bench_color, drag_to, drill, handle, open_game, pull, raft_switch, score_of, year_of,
+  bench_color, drag_to, drill, handle, loose_score_of, open_game, pair, pull, raft_switch, rafts,
+  score_of, with_core_1_at, with_raft_of_three, year_of,
 }
 
 with test_tabs
-
-// Core 1 has West's ages 14 to 21, a crust, and then 23 to 25. Its lane is above the sled core's.
-fn with_core_1_at(year: Int) -> BrowserTab {
-  tab = open_game()
-  drill(tab, "West", 110)
-  drag_to(tab, "Core 1", year)
-  tab
-}
-
-// The years of Core 1 and the sled core.
-fn pair(tab: BrowserTab) -> (Int, Int) { (year_of(tab, "Core 1"), year_of(tab, "Sled core")) }
-
-fn rafts(tab: BrowserTab) -> List<Text> { tab.texts(css(".raft")) }
-
-// A core's score against the selected one.
-fn loose_score_of(tab: BrowserTab, core: Str) -> Text {
-  tab.texts(css(".lane[aria-label^='{core},'] .loose-score")).join("")
-}
 
 // Whether a link's dashes run along the bottom of a lane, from this column.
 fn is_outlined(tab: BrowserTab, lane: Int, column: F64) -> Bool {
@@ -126,17 +109,6 @@ test "a drag that passes its links a year at a time leaves the other core where 
 
   tab.pointer_up()
   expect pair(tab) == (2013, 2005)
-}
-
-// Core 1, Core 3 and the sled core are a raft, four years from where they belong.
-fn with_raft_of_three() -> BrowserTab {
-  tab = with_core_1_at(2009)
-  tab.click("Widen gap 1 of Core 1")
-  drill(tab, "East", 0)
-  expect tab.texts(css(".coach h2")) == ["The bridge reaches back to 2017."]
-  drill(tab, "West", 55)
-  expect year_of(tab, "Core 3") == 2016 and rafts(tab) == List.filled(3, "raft of 3")
-  tab
 }
 
 test "a raft that's brought to the bridge turns green together, and earns three stars" {

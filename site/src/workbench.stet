@@ -1,5 +1,6 @@
 // The bench: a canvas, with each core's controls laid over it.
 import browser
+import icons { Icon }
 import ./game
 import ./lane { Lane }
 import ./lanes
@@ -119,6 +120,14 @@ view SledSign(x: F64, frame_width: F64) {
       </button>
     }
   </div>
+}
+
+// Like − and +, it's never really disabled, since it would then drop the keyboard's focus.
+pub view UndoButton() {
+  <button class="undo small" aria-disabled={not game.can_undo} on.click={game.undo()}>
+    <Icon name={icons.undo_2}/>
+    "Undo"
+  </button>
 }
 
 pub view RaftSwitch() {

@@ -1,0 +1,182 @@
+// Undo on the page. The first valley's layers are in play.tests.
+import test_tabs { BrowserTab, css, wait }
+import ./play {
+  drag_to, handle, open_game, pair, pull, raft_switch, rafts, with_core_1_at, year_of,
+}
+
+with test_tabs
+
+fn selected(tab: BrowserTab) -> Text { tab.texts(css(".selected .caption b")).join(", ") }
+
+fn gap_of(tab: BrowserTab, core: Str) -> Text {
+  tab.texts(css(".lane[aria-label^='{core},'] output")).join(", ")
+}
+
+test "a gap, a key and a drag are taken back in turn, and each selects its core" {
+  tab = open_game()
+  expect tab.is_disabled("Undo")
+  drag_to(tab, "Sled core", 2015)
+  tab.press("left")
+  tab.click("Widen gap 1 of Surface core")
+  expect gap_of(tab, "Surface core") == "1"
+  tab.click("Undo")
+  expect gap_of(tab, "Surface core") == "0" and selected(tab) == "Surface core"
+  expect year_of(tab, "Sled core") == 2016
+  tab.click("Undo")
+  expect year_of(tab, "Sled core") == 2015 and selected(tab) == "Sled core"
+  tab.click("Undo")
+  expect year_of(tab, "Sled core") == 2005 and tab.is_disabled("Undo") and tab.is_focused("Undo")
+}
+
+test "what leaves everything where it was isn't a move" {
+  tab = open_game()
+  tab.press_in(handle("Sled core"), "right")
+  pull(tab, "Sled core", [2015])
+  tab.press("escape")
+  tab.pointer_up()
+  pull(tab, "Sled core", [2015, 2005])
+  tab.pointer_up()
+  tab.press_in("Narrow gap 1 of Surface core", "enter")
+  expect tab.is_disabled("Undo")
+  tab.press_in(handle("Sled core"), "left")
+  expect tab.is_enabled("Undo")
+}
+
+test "Undo takes back a + that − wouldn't" {
+  tab = with_core_1_at(2008)
+  tab.click("Widen gap 1 of Core 1")
+  expect pair(tab) == (2009, 2005) and gap_of(tab, "Core 1") == "1"
+  tab.click("Undo")
+  expect pair(tab) == (2008, 2005) and gap_of(tab, "Core 1") == "0"
+  expect play.loose_score_of(tab, "Sled core") == "3 of 8 match Core 1"
+}
+
+test "carried cores go back with the switch off, and the switch, the lamp and the aim stay" {
+  tab = with_core_1_at(2009)
+  tab.press("Home")
+  expect pair(tab) == (2027, 2023)
+  tab.click(raft_switch)
+  tab.click("Hints")
+  tab.type("Depth", "120")
+  tab.click("Undo")
+  expect pair(tab) == (2009, 2005) and rafts(tab) == ["raft of 2", "raft of 2"]
+  expect not tab.is_checked(raft_switch) and tab.attribute("Hints", "aria-pressed") == "false"
+  expect tab.texts(css(".drill")) == ["Drill West 12–22 m"]
+}
+
+test "a drag is one move, however many years it passes" {
+  tab = with_core_1_at(2007)
+  pull(tab, "Core 1", [2008, 2009, 2010, 2011, 2012, 2013])
+  expect tab.is_disabled("Undo")
+  tab.pointer_up()
+  tab.click("Undo")
+  expect pair(tab) == (2007, 2005)
+}
+
+test "Undo mends a broken bridge, and costs no stars" {
+  set_time_limit(2m)
+  tab = play.with_raft_of_three()
+  drag_to(tab, "Sled core", 2009)
+  tab.press_in(handle("Core 1"), "End")
+  expect pair(tab) == (2005, 2009)
+  expect tab.texts(css(".coach h2")) == ["The bridge reaches back to 2010."]
+  tab.click("Undo")
+  expect pair(tab) == (2013, 2009)
+  expect tab.texts(css(".coach h2")) == ["The bridge reaches the sled."]
+  play.name_year(tab, 1999)
+  expect tab.name_of(css(".stars")) == "3 of 3 stars"
+}
+
+test "a move from before a core was drilled is taken back, and the core stays spent" {
+  tab = open_game()
+  drag_to(tab, "Sled core", 2015)
+  play.drill(tab, "West", 110)
+  tab.click("Undo")
+  expect pair(tab) == (2022, 2005) and selected(tab) == "Sled core"
+  expect tab.is_visible("6 cores left · par 3") and tab.is_disabled("Undo")
+}
+
+test "a reload keeps what Undo left, and forgets the moves" {
+  tab = open_game()
+  drag_to(tab, "Sled core", 2015)
+  drag_to(tab, "Sled core", 2020)
+  tab.click("Undo")
+  expect year_of(tab, "Sled core") == 2015 and tab.is_enabled("Undo")
+  tab.reload()
+  expect year_of(tab, "Sled core") == 2015 and tab.is_disabled("Undo")
+}
+
+test "a new expedition forgets the moves, even in the same valley" {
+  tab = open_game()
+  drag_to(tab, "Sled core", 2015)
+  play.set_out(tab, "First season", 1)
+  expect tab.is_disabled("Undo")
+}
+
+test "a move in another tab makes this one forget, and its Undo shows in both" {
+  set_time_limit(2m)
+  first = open_game()
+  second = open_game()
+  drag_to(first, "Sled core", 2015)
+  wait(1s)
+  expect first.is_enabled("Undo") and second.is_disabled("Undo")
+  drag_to(second, "Sled core", 2020)
+  wait(1s)
+  expect first.is_disabled("Undo")
+  second.click("Undo")
+  wait(1s)
+  for tab in [first, second] {
+    expect year_of(tab, "Sled core") == 2015 and tab.is_disabled("Undo")
+  }
+}
+
+test "a move that another tab makes during a drag is never taken back here" {
+  set_time_limit(2m)
+  first = open_game()
+  second = open_game()
+  pull(first, "Sled core", [2015])
+  wait(1s)
+  second.press_in("Widen gap 1 of Surface core", "enter")
+  wait(1s)
+  first.pointer_up()
+  expect first.is_disabled("Undo")
+  first.press_in(handle("Sled core"), "left")
+  first.click("Undo")
+  expect year_of(first, "Sled core") == 2015 and gap_of(first, "Surface core") == "1"
+}
+
+test "two fingers that drag at once make one move" {
+  tab = with_core_1_at(2020)
+  bench = css(".bench")
+  tab.finger_down(bench, play.bench_x(tab, 25.5), 244.0)
+  tab.finger_down(bench, play.bench_x(tab, 9.5), 194.0, finger: 2)
+  tab.finger_move(bench, play.bench_x(tab, 23.5), 244.0)
+  tab.finger_move(bench, play.bench_x(tab, 6.5), 194.0, finger: 2)
+  tab.finger_up()
+  expect pair(tab) == (2023, 2007) and tab.is_disabled("Undo")
+  tab.finger_up(finger: 2)
+  tab.click("Undo")
+  expect pair(tab) == (2020, 2005) and selected(tab) == "Sled core"
+}
+
+test "a drag that's let go under a dialog still ends" {
+  tab = open_game()
+  pull(tab, "Sled core", [2015])
+  tab.press_in("How to play", "enter")
+  tab.hover("Got it")
+  tab.pointer_up()
+  tab.press("escape")
+  tab.click("Undo")
+  expect year_of(tab, "Sled core") == 2005
+}
+
+test "the button sits by the switch, on a phone too" {
+  tab = open_game()
+  width = each(390, 1280)
+  tab.resize(width, 800)
+  switch = tab.bounding_box(css(".raft-switch"))
+  button = tab.bounding_box("Undo")
+  expect button.y < switch.y + switch.height / 2.0 < button.y + button.height
+  expect 0.0 < button.x - switch.x - switch.width < 20.0 and button.x + button.width < F64(width)
+  expect not tab.overflows_horizontally(css(".raft-switch"))
+}
