@@ -1,10 +1,12 @@
 import icons { Icon }
 import widgets/dialog
+import widgets/shortcuts
 import ./answer { AnswerForm, Outcome }
 import ./coach { Coach }
 import ./drill_site { DrillSite }
 import ./game
 import ./guide { Instructions, Legend }
+import ./lane { undo_and_follow }
 import ./rules/verdict { Verdict }
 import ./setup { Setup }
 import ./workbench { RaftSwitch, UndoButton, Workbench }
@@ -13,7 +15,13 @@ view Page() {
   var is_setting_up = false
   var is_reading = false
 
-  <main class="dark">
+  fn press(event: KeyEvent) {
+    if event.in_text_field or shortcuts.keys_of(event) != "mod+z" { return }
+    event.prevent_default()
+    undo_and_follow()
+  }
+
+  <main class="dark" on.keydown={press(event)}>
     <header>
       <hgroup>
         <h1>"Stripes in Two Glaciers"</h1>

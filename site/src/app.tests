@@ -28,6 +28,7 @@ test "the instructions open and close" {
   tab.click("How to play")
   expect tab.has_text(role(:dialog), "Mind the crusts.")
   expect tab.has_text(role(:dialog), "Make rafts.")
+  expect tab.has_text(role(:dialog), "Undo, or Ctrl+Z")
   tab.click("Got it")
   expect tab.count(role(:dialog)) == 0
 }

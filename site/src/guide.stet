@@ -50,6 +50,10 @@ pub view Instructions(on.close) {
         "and a third for using no more than one core over par."
       </li>
     </ol>
+    <p>
+      "Undo, or Ctrl+Z (Cmd+Z on a Mac), takes back your last slide, − or +, and then the one "
+      "before. It costs no stars, but a drilled core stays spent."
+    </p>
     <footer><button class="primary" on.click={on.close()}>"Got it"</button></footer>
   </dialog.Dialog>
 }

@@ -85,6 +85,14 @@ action scroll_after(core: Int) {
   document.element(".bench-scroller").scroll_by(left: past_left + past_right)
 }
 
+// Takes back a move, and has the keys and the bench's window follow the core that's then selected.
+pub fn undo_and_follow() {
+  if not game.can_undo { return }
+  game.undo()
+  if page.rect(".handle:focus") is not none { Window.focus("core-{game.selected}") }
+  scroll_after(game.selected)
+}
+
 view Handle(bench: Bench, core: Int) {
   var grip: Grip? = none
   live start = bench.start_of(core)

@@ -22,7 +22,7 @@ test "a gap, a key and a drag are taken back in turn, and each selects its core"
   tab.click("Undo")
   expect gap_of(tab, "Surface core") == "0" and selected(tab) == "Surface core"
   expect year_of(tab, "Sled core") == 2016
-  tab.click("Undo")
+  tab.press("ctrl+z")
   expect year_of(tab, "Sled core") == 2015 and selected(tab) == "Sled core"
   tab.click("Undo")
   expect year_of(tab, "Sled core") == 2005 and tab.is_disabled("Undo") and tab.is_focused("Undo")
@@ -96,10 +96,12 @@ test "a move from before a core was drilled is taken back, and the core stays sp
   expect tab.is_visible("6 cores left · par 3") and tab.is_disabled("Undo")
 }
 
-test "a reload keeps what Undo left, and forgets the moves" {
+test "the year's box keeps its Ctrl+Z, and a reload keeps what Undo left but not the moves" {
   tab = open_game()
   drag_to(tab, "Sled core", 2015)
   drag_to(tab, "Sled core", 2020)
+  tab.press_in("The sled's year", "ctrl+z")
+  expect year_of(tab, "Sled core") == 2020
   tab.click("Undo")
   expect year_of(tab, "Sled core") == 2015 and tab.is_enabled("Undo")
   tab.reload()
@@ -179,4 +181,87 @@ test "the button sits by the switch, on a phone too" {
   expect button.y < switch.y + switch.height / 2.0 < button.y + button.height
   expect 0.0 < button.x - switch.x - switch.width < 20.0 and button.x + button.width < F64(width)
   expect not tab.overflows_horizontally(css(".raft-switch"))
+}
+
+test "Ctrl+Z and Cmd+Z work on the switch, the slider or nothing, and no other Z does" {
+  tab = open_game()
+  for _ in 0..3 { tab.press_in(handle("Sled core"), "left") }
+  for key in ["z", "ctrl+shift+z", "ctrl+alt+z"] { tab.press(key) }
+  expect year_of(tab, "Sled core") == 2008
+  tab.press_in(raft_switch, "meta+z")
+  expect year_of(tab, "Sled core") == 2007
+  tab.press_in("Depth", "ctrl+z")
+  expect year_of(tab, "Sled core") == 2006
+  tab.click(css("h1"))
+  tab.press("ctrl+z")
+  expect year_of(tab, "Sled core") == 2005
+}
+
+test "Ctrl+Z does nothing under a dialog" {
+  set_time_limit(2m)
+  tab = open_game()
+  tab.press_in(handle("Sled core"), "left")
+  tab.type("The sled's year", "2000")
+  for opener in ["How to play", "New expedition", "Date the sled"] {
+    tab.click(opener)
+    tab.press("ctrl+z")
+    tab.click(css("dialog h2"))
+    tab.press("ctrl+z")
+    tab.press("escape")
+    expect year_of(tab, "Sled core") == 2006
+  }
+
+  tab.press("ctrl+z")
+  expect year_of(tab, "Sled core") == 2005
+}
+
+test "nor does it after a press outside a question, which stays open" {
+  tab = open_game()
+  tab.press_in(handle("Sled core"), "left")
+  play.name_year(tab, 2000)
+  tab.point_at(css("dialog"), -50.0, -50.0)
+  tab.pointer_down()
+  tab.pointer_up()
+  tab.press("ctrl+z")
+  tab.click("Keep working")
+  expect year_of(tab, "Sled core") == 2006
+}
+
+test "Ctrl+Z does nothing during a drag, and an arrow key is part of it" {
+  tab = open_game()
+  drag_to(tab, "Sled core", 2010)
+  pull(tab, "Sled core", [2015])
+  tab.press("ctrl+z")
+  tab.press("left")
+  tab.pointer_up()
+  expect year_of(tab, "Sled core") == 2016
+  tab.press("ctrl+z")
+  expect year_of(tab, "Sled core") == 2010
+}
+
+test "Undo is gone once the year is named" {
+  tab = open_game()
+  tab.press_in(handle("Sled core"), "left")
+  play.name_year(tab, 2000)
+  tab.click("Name 2000")
+  saved = tab.stored(:local, "expedition")
+  tab.press_in(handle("Surface core"), "ctrl+z")
+  expect not tab.is_visible("Undo") and selected(tab) == "Surface core"
+  expect tab.stored(:local, "expedition") == saved
+}
+
+test "after Ctrl+Z on another core, the arrow keys slide the selected one" {
+  tab = with_core_1_at(2020)
+  tab.press_in(handle("Sled core"), "ctrl+z")
+  tab.press("left")
+  expect pair(tab) == (2023, 2005)
+}
+
+test "a narrow bench scrolls to the core that's put back" {
+  tab = open_game()
+  tab.resize(390, 800)
+  tab.press_in(handle("Sled core"), "Home")
+  tab.click("Undo")
+  core = tab.bounding_box(handle("Sled core"))
+  expect year_of(tab, "Sled core") == 2005 and core.x + core.width <= 390.0
 }

@@ -2,7 +2,7 @@
 import browser
 import icons { Icon }
 import ./game
-import ./lane { Lane }
+import ./lane { Lane, undo_and_follow }
 import ./lanes
 import ./paint/bench_picture { Picture }
 import ./paint/motion { Motion }
@@ -124,7 +124,7 @@ view SledSign(x: F64, frame_width: F64) {
 
 // Like − and +, it's never really disabled, since it would then drop the keyboard's focus.
 pub view UndoButton() {
-  <button class="undo small" aria-disabled={not game.can_undo} on.click={game.undo()}>
+  <button class="undo small" aria-disabled={not game.can_undo} on.click={undo_and_follow()}>
     <Icon name={icons.undo_2}/>
     "Undo"
   </button>
