@@ -116,7 +116,7 @@ pub fn Bench.arrange(edit self, starts: [Int]) -> Bool {
   true
 }
 
-fn accepts(take bench: Bench, starts: [Int]) -> Bool { bench.arrange(starts) }
+pub fn accepts(take bench: Bench, starts: [Int]) -> Bool { bench.arrange(starts) }
 
 // Any layout that these cores could have is accepted, whatever layout they have now.
 pub proof fn every_legal_layout_is_taken(bench: Bench, wanted: Bench) {

@@ -79,7 +79,7 @@ pub spec fn Expedition.core_at(self, spot: Spot) -> [Piece] {
 }
 
 // `Bench.lay`, in a form that a claim can call.
-fn laid(take bench: Bench, spot: Spot, pieces: [Piece], near: Int) -> Bench {
+pub fn laid(take bench: Bench, spot: Spot, pieces: [Piece], near: Int) -> Bench {
   bench.lay(spot, pieces, near)
   bench
 }

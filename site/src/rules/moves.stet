@@ -1,7 +1,8 @@
 // The moves that Undo can take back.
 import extra/undo
-import ./bench { Bench }
-import ./expedition { Expedition }
+import ./bench { Bench, accepts }
+import ./core { Piece, Spot }
+import ./expedition { Expedition, laid }
 
 // The core that was moved, and where every piece lay before.
 data Move { core: Int, starts: List<Int> }
@@ -51,17 +52,83 @@ pub fn Moves.can_undo(self, expedition: Expedition) -> Bool {
 
 // Takes back the last move, and returns the core that was moved.
 pub fn Moves.undo(edit self, edit expedition: Expedition) -> Int? {
+  // It neither spends nor gives back a core or the one try.
+  claim expedition.bench.spots == old expedition.bench.spots
+  claim (expedition.par, expedition.answer) == (old expedition.par, old expedition.answer)
+  claim if result is none { identical(expedition, old expedition) }
+
   if not @can_undo(expedition) { return none }
   var move = Move { core: 0, starts: [] }  // This would be kept for a redo, but there's none.
   @made.undo(edit move)
-  take_back(edit expedition, move.starts)
+  starts = put_back(move.starts, expedition.bench.starts())
+  if not expedition.arrange(starts) { panic("the bench refused its own old layout") }
   move.core
-}
-
-fn take_back(edit expedition: Expedition, before: [Int]) {
-  starts = put_back(before, expedition.bench.starts())
-  if not expedition.arrange(starts) { panic("the bench refused a layout that it once had") }
 }
 
 // An earlier layout, in which the cores that have been drilled since stay where they are now.
 fn put_back(earlier: [Int], now: [Int]) -> List<Int> { earlier + now[earlier.size..] }
+
+// Whether a bench has all the cores of an earlier one, wherever they lie, and perhaps some more.
+spec fn follows(later: Bench, earlier: Bench) -> Bool {
+  later.columns == earlier.columns
+    and later.spots.size >= earlier.spots.size
+    and later.pieces.size >= earlier.pieces.size
+    and every i, placed in later.pieces {
+      if i < earlier.pieces.size {
+        placed.core == earlier.pieces[i].core and placed.piece == earlier.pieces[i].piece
+      } else {
+        placed.core >= earlier.spots.size
+      }
+    }
+}
+
+// A bench only changes by a new layout or a new core, so it follows each one that came before it.
+pub proof fn play_keeps_the_cores(
+  now: Bench,
+  earlier: Bench,
+  starts: [Int],
+  spot: Spot,
+  pieces: [Piece],
+  near: Int,
+) {
+  require now == earlier or follows(now, earlier)
+  claim follows(arranged(now, starts), earlier)
+  claim if laid(now, spot, pieces, near) returns next { follows(next, earlier) }
+}
+
+// So an earlier layout is always accepted, and is given back exactly. No newer core moves.
+pub proof fn each_piece_goes_back(now: Bench, earlier: Bench, starts: [Int]) {
+  require follows(now, earlier) and starts == put_back(earlier.starts(), now.starts())
+  claim accepts(now, starts)
+  claim every i, placed in arranged(now, starts).pieces {
+    placed == if i < earlier.pieces.size { earlier.pieces[i] } else { now.pieces[i] }
+  }
+
+  prove starts.size == now.pieces.size
+  prove every i, placed in now.pieces {
+    starts[i] == if i < earlier.pieces.size { earlier.pieces[i].start } else { placed.start }
+  }
+
+  // Each core is wholly in one layout or the other, so it keeps the bench's rules.
+  pieces = now.pieces
+  prove every i, placed in pieces { 0 <= starts[i] <= now.columns - placed.piece.size() }
+  prove every i, placed in pieces { starts[i] == 0 or not placed.piece.is_from_surface() }
+  prove every lower in 0..pieces.size {
+    every upper in 0..lower {
+      if pieces[upper].core == pieces[lower].core {
+        starts[upper] + pieces[upper].piece.size() <= starts[lower]
+      }
+    }
+  }
+
+  prove every i in 1..pieces.size {
+    if pieces[i - 1].core == pieces[i].core {
+      starts[i] - starts[i - 1] - pieces[i - 1].piece.size() <= 3
+    }
+  }
+}
+
+fn arranged(take bench: Bench, starts: [Int]) -> Bench {
+  _ = bench.arrange(starts)
+  bench
+}
