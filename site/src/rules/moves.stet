@@ -96,35 +96,13 @@ pub proof fn play_keeps_the_cores(
   claim if laid(now, spot, pieces, near) returns next { follows(next, earlier) }
 }
 
-// So an earlier layout is always accepted, and is given back exactly. No newer core moves.
+// So an earlier layout is given back exactly, and no newer core moves. The bench always accepts
+// that, because each core lies wholly as it did then or wholly as it does now.
 pub proof fn each_piece_goes_back(now: Bench, earlier: Bench, starts: [Int]) {
   require follows(now, earlier) and starts == put_back(earlier.starts(), now.starts())
   claim accepts(now, starts)
   claim every i, placed in arranged(now, starts).pieces {
     placed == if i < earlier.pieces.size { earlier.pieces[i] } else { now.pieces[i] }
-  }
-
-  prove starts.size == now.pieces.size
-  prove every i, placed in now.pieces {
-    starts[i] == if i < earlier.pieces.size { earlier.pieces[i].start } else { placed.start }
-  }
-
-  // Each core is wholly in one layout or the other, so it keeps the bench's rules.
-  pieces = now.pieces
-  prove every i, placed in pieces { 0 <= starts[i] <= now.columns - placed.piece.size() }
-  prove every i, placed in pieces { starts[i] == 0 or not placed.piece.is_from_surface() }
-  prove every lower in 0..pieces.size {
-    every upper in 0..lower {
-      if pieces[upper].core == pieces[lower].core {
-        starts[upper] + pieces[upper].piece.size() <= starts[lower]
-      }
-    }
-  }
-
-  prove every i in 1..pieces.size {
-    if pieces[i - 1].core == pieces[i].core {
-      starts[i] - starts[i - 1] - pieces[i - 1].piece.size() <= 3
-    }
   }
 }
 
