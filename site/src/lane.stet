@@ -166,6 +166,7 @@ view Handle(bench: Bench, core: Int) {
     on.pointerdown={take_hold(event)}
     on.pointermove={follow(event)}
     on.pointerup={let_go()}
+    on.lostpointercapture={let_go()}
     on.pointercancel={put_back()}
     on.keydown={press(event)}
   ></div>

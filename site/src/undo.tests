@@ -172,6 +172,14 @@ test "a drag that's let go under a dialog still ends" {
   expect year_of(tab, "Sled core") == 2005
 }
 
+test "so does one whose pointer is lost without being let go" {
+  tab = open_game()
+  pull(tab, "Sled core", [2015])
+  tab.fire_event(handle("Sled core"), "lostpointercapture")
+  tab.press("ctrl+z")
+  expect year_of(tab, "Sled core") == 2005
+}
+
 test "the button sits by the switch, on a phone too" {
   tab = open_game()
   width = each(390, 1280)
