@@ -33,6 +33,13 @@ test "the instructions open and close" {
   expect tab.count(role(:dialog)) == 0
 }
 
+test "on a phone, the instructions open at their heading" {
+  tab = open_game()
+  tab.resize(390, 800)
+  tab.click("How to play")
+  expect tab.bounding_box(css("dialog h2")).y > tab.bounding_box(role(:dialog)).y
+}
+
 test "pressing things at random breaks nothing" {
   set_time_limit(3m)
   open_game().run_random_steps(120)

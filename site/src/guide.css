@@ -20,3 +20,6 @@
 ol { display: grid; gap: 10px; margin: 14px 0; padding-left: 1.3em; }
 ol b { color: var(--crust); }
 footer { display: flex; justify-content: end; }
+
+/* The button has the focus, and would otherwise scroll a short window past the heading. */
+footer { position: sticky; bottom: 0; background: var(--panel); box-shadow: 0 12px 0 18px var(--panel); }
