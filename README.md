@@ -112,6 +112,10 @@ they stop at site/src/rules/, short of what the page draws and says.
   off nothing, is only tested. (`rafts.stet`, `bench.stet`)
 - *− and +* never move another core that has a green piece. With the switch off they move no other
   core at all, and an open gap can always be narrowed. (`rafts.stet`)
+- *Undo.* The bench always accepts an earlier layout, whatever has been slid or drilled since. Each
+  piece is then exactly where it lay, so the gaps are too, and no newer core moves. Undo neither
+  spends nor gives back a core or the try. That it picks the layout from before the last move is only
+  tested. (`moves.stet`)
 - *The dates stay hidden.* Two games with the same level, ruler, bench, radar and par get the same
   scores, bridge, links, rafts, hints and refusals, whatever their dates are. They still look the
   same after any slide or gap, and after drilling a core that looks the same in both. Cores and radar
@@ -155,7 +159,10 @@ edits their save.
 - That both glaciers are missing some years.
 - That every gap that the bench offers is legal, which part of a core it moves and which cores that
   carries, and where the radar lets the drill go.
-- That every game's save is accepted, and that it's written after each move and shared by tabs.
+- What counts as one move, which core Undo selects, and when moves are forgotten. Random games are
+  taken back to their start, beside a model that keeps every bench whole.
+- That every game's save is accepted, and that it's written after each move or Undo and shared by
+  tabs.
 - All that the page draws, says and does, including the years on the ruler and the wording of
   scores, hints and the verdict. Its tests use the pointer, touch and the keys, and read back its
   words and pixels of its canvases.
@@ -168,12 +175,10 @@ their words. A saved game holds only the player's moves, so how valleys are made
 They use only the draws that Stet promises to keep (`dice.stet`). If `atlas.tests` fails, mend the
 generator and leave the hashes alone.
 
-It uses Stet's look, icons and dialogs. These parts might have fitted, and were left:
+It uses Stet's look, icons, dialogs, extra/undo and widgets/shortcuts. These parts might have fitted,
+and were left:
 
 - extra/sortable puts things in order, but a core slides to a year and its lane is set by its depth.
 - extra/zoomable and extra/gestures would compete with dragging a core. On a narrow screen the
   bench just scrolls.
-- extra/undo: a slide or a gap is easily put back by hand, and a drilled core is meant to stay
-  spent.
-- widgets/shortcuts and toasts: the only keys belong to the focused core, and news of the bridge
-  stays on the screen.
+- widgets/toasts: news of the bridge stays on the screen, and so does Undo.
