@@ -85,8 +85,9 @@ Further presses go further back, for up to 1,000 moves. There's no redo, and it 
 
 ## The rules that it keeps
 
-**Proved,** for every valley and every way of playing. The proofs cover the calls that return, and
-they stop at site/src/rules/, short of what the page draws and says.
+**Proved,** for every valley and every way of playing. The proofs cover the rules in site/src/rules/,
+and don't rule out a crash or a hang. That the page turns a press or a drag into the right move,
+heeds the switch, and shows the result, is only tested.
 
 - *The ice.* Every layer belongs to exactly one year, and has that year's snowfall and ash. Deeper
   layers are always older, and years go missing only at a crust, never more than three in a row.
@@ -97,36 +98,36 @@ they stop at site/src/rules/, short of what the page draws and says.
 - *The drill* takes a core just when the game is under way, one is left, and the spot is new and is
   one that the radar offers. So the cores never go over their limit, and none is given back.
   (`expedition.stet`)
-- *Match scores.* A score counts each stripe of a core that lies beside a tied stripe of another,
-  once, and says whether the two match. Stripes match just when their years had the same snowfall
-  and ash, so a core at its true years never shows a clash. (`bridge.stet`, `history.stet`,
-  `expedition.stet`)
-- *A score between two cores* counts each column in which both have a loose stripe, once, and says
-  whether the two match. (`links.stet`)
+- *A score against the bridge* counts each stripe of a core that lies beside a green stripe of
+  another, once, and says whether the two match. Stripes match just when their years had the same
+  snowfall and ash, so a core at its true years never clashes with the bridge. (`bridge.stet`,
+  `history.stet`, `expedition.stet`)
+- *A score between two cores* counts each year on the ruler where both have a loose stripe, once, and
+  says whether the two match. (`links.stet`)
 - *Links never lie.* Linked pieces are their true number of years apart, wherever they are on the
   bench. That matching pieces do link is only tested. (`expedition.stet`, `dating.stet`)
 - *Rafts.* A core's raft has just the cores that links join to it, directly or through one another,
-  and none with a green piece. A slide moves a core and those that it's given to carry by the same
-  number of years, and moves no other. It stops short only at an end of the bench or for a core from
-  the surface, and the bench always accepts it. That the page gives it the raft, or with the switch
-  off nothing, is only tested. (`rafts.stet`, `bench.stet`)
-- *− and +* never move another core that has a green piece. With the switch off they move no other
-  core at all, and an open gap can always be narrowed. (`rafts.stet`)
-- *Undo.* The bench always accepts an earlier layout, whatever has been slid or drilled since. Each
-  piece is then exactly where it lay, so the gaps are too, and no newer core moves. Undo neither
-  spends nor gives back a core or the try. That it picks the layout from before the last move is only
-  tested. (`moves.stet`)
+  and none with a green piece. (`rafts.stet`)
+- *A slide* moves a core and those that it carries by the same number of years, and moves no other.
+  It's never refused during play, and stops short only at an end of the bench, or because a core
+  from the surface can't move. (`bench.stet`)
+- *− and +* never move another core that has a green piece. While the switch is off, they move no
+  other core at all, and − is enabled for every open gap. That a press changes the gap by one year
+  is only tested. (`rafts.stet`)
+- *Undo* neither spends nor gives back a core or the try. Any earlier layout can be put back exactly,
+  gaps and all, without moving the cores drilled since. That Undo does put back the layout from
+  before the last move is only tested. (`moves.stet`)
 - *The dates stay hidden.* Two games with the same level, ruler, bench, radar and par get the same
   scores, bridge, links, rafts, hints and refusals, whatever their dates are. They still look the
-  same after any slide or gap, and after drilling a core that looks the same in both. Cores and radar
-  are made from the stripes alone, and the truth isn't given out before a year is named.
+  same after the same slide or gap, and after drilling a core that looks the same in both. Cores and
+  radar are made from the stripes alone, and the truth isn't given out before a year is named.
   (`secrecy.stet`, `expedition.stet`)
 - *The bridge never lies.* Each tied piece is at its true years, and if the bridge reaches the sled,
   it gives the sled's true year. That holds because no ash and no run of four snowfalls ever comes
   twice. It leaves out no piece that ties to it. (`expedition.stet`, `dating.stet`, `history.stet`,
   `bridge.stet`)
 - *The flag* loses its question mark just when the bridge reaches the sled, in whichever core, or a
-  year has been named, and then has the sled's true year. Drawing it is only tested. (`flag.stet`)
+  year has been named, and then has the sled's true year. (`flag.stet`)
 - *The answer is final.* Once a year is named, no move changes anything. (`expedition.stet`)
 - *The verdict* has the sled's true calendar year, and the stars are as step 5 above says. Naming
   the year that the bridge shows always earns at least two. (`verdict.stet`)
@@ -134,8 +135,7 @@ they stop at site/src/rules/, short of what the page draws and says.
 
 **Checked on every move and on loading a save,** by a check that's proved: a core's deeper pieces
 stay at older years, each gap is 0 to 3 years, nothing hangs off the bench, and the surface stays at
-this year. The bench accepts every layout that keeps those rules, and a save that breaks one gives a
-fresh start. (`bench.stet`)
+this year. The bench accepts every layout that keeps those rules, and no other. (`bench.stet`)
 
 **Kept by the compiler:** no view can get at the dates during play. The valley is private to
 `expedition.stet`, and the `only` lines in package.stet stop other files from making it again, from
@@ -162,7 +162,7 @@ edits their save.
 - What counts as one move, which core Undo selects, and when moves are forgotten. Random games are
   taken back to their start, beside a model that keeps every bench whole.
 - That every game's save is accepted, and that it's written after each move or Undo and shared by
-  tabs.
+  tabs. A damaged save gives a fresh start.
 - All that the page draws, says and does, including the years on the ruler and the wording of
   scores, hints and the verdict. Its tests use the pointer, touch and the keys, and read back its
   words and pixels of its canvases.
