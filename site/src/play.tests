@@ -8,10 +8,19 @@
 //       20:14 21:5 22:8 23:12 24:3 25:6v 26:15 27:5 28:9* 29:3 30:11 31:5 32:9 33:11
 //
 // The surface core has West's ages 0 to 11, and the sled core has East's 18 to 29.
-import test_tabs { BrowserTab, TestColor, css, open_tab, wait }
+import test_tabs { BrowserTab, TestColor, css, open_blank_tab, open_tab, wait }
 
 pub fn open_game() -> BrowserTab {
   tab = open_tab("/")
+  tab.set_frame_rate(4)
+  tab
+}
+
+pub fn open_touch_screen(width: Int, height: Int) -> BrowserTab {
+  tab = open_blank_tab()
+  tab.add_touch_screen()
+  tab.resize(width, height)
+  tab.visit("/")
   tab.set_frame_rate(4)
   tab
 }
@@ -28,6 +37,10 @@ pub fn years_of(tab: BrowserTab, core: Str) -> Text {
 
 pub fn score_of(tab: BrowserTab, core: Str) -> Text {
   tab.texts(css(".lane[aria-label^='{core},'] .score")).join("")
+}
+
+pub fn gap_of(tab: BrowserTab, core: Str) -> Text {
+  tab.texts(css(".lane[aria-label^='{core},'] output")).join(", ")
 }
 
 pub fn slide_to(tab: BrowserTab, core: Str, column: Int) {

@@ -1,16 +1,12 @@
 // Undo on the page. The first valley's layers are in play.tests.
 import test_tabs { BrowserTab, css, wait }
 import ./play {
-  drag_to, handle, open_game, pair, pull, raft_switch, rafts, with_core_1_at, year_of,
+  drag_to, gap_of, handle, open_game, pair, pull, raft_switch, rafts, with_core_1_at, year_of,
 }
 
 with test_tabs
 
 fn selected(tab: BrowserTab) -> Text { tab.texts(css(".selected .caption b")).join(", ") }
-
-fn gap_of(tab: BrowserTab, core: Str) -> Text {
-  tab.texts(css(".lane[aria-label^='{core},'] output")).join(", ")
-}
 
 test "a gap, a key and a drag are taken back in turn, and each selects its core" {
   tab = open_game()
