@@ -1,6 +1,13 @@
 // Presses of − and +. The first valley's layers are in play.tests.
+import json
+import random { Rng }
 import test_tabs { BrowserTab, css, wait }
 import ./play { drill, gap_of, handle, open_game, open_touch_screen, pair, year_of }
+import ./rules/expedition { Expedition }
+import ./rules/level { Level }
+import ./rules/logbook { Logbook }
+import ./rules/rafts
+import ./words
 
 with test_tabs
 
@@ -87,4 +94,106 @@ test "a mouse that's held still on − closes the gap, and then does nothing" {
   expect pair(tab) == (2006, 2005)
   tab.click("Undo")
   expect gap_of(tab, "Core 1") == "1"
+}
+
+fn pressed(take game: Expedition, piece: Int, years: Int) -> Expedition {
+  if rafts.with_gap_changed(game.bench, game.bridge(), piece, years, true) is some(starts) {
+    expect game.arrange(starts)
+  }
+
+  game
+}
+
+// A game with some stray cores and gaps, in which each core lies near an end of the bench.
+fn muddled(edit rng: Rng) -> Expedition {
+  var game = Expedition(Level.all[rng.below(3)], 1 + rng.below(9999), 2027)
+  for _ in 0..3 {
+    spots = game.surveys().flat_map(survey => survey.spots())
+    _ = game.drill(spots[rng.below(spots.size)])
+  }
+
+  for _ in 0..20 { game = pressed(game, rng.below(game.bench.pieces.size), 1) }
+  for core in 0..game.bench.spots.size {
+    room = game.bench.columns - game.bench.end_of(core) + game.bench.start_of(core)
+    column = [0, 1, room - 2, room - 1, room][rng.below(5)]
+    expect game.arrange(game.bench.with_core_at(core, column))
+  }
+
+  game
+}
+
+// A game and a piece, where pressing a button again and again moves first one part of the core and
+// then the other. Most gaps have a side that stays still, and those are easy.
+fn awkward_gap(years: Int, edit rng: Rng) -> (Expedition, Int) {
+  loop {
+    game = muddled(edit rng)
+    piece = 1 + rng.below(game.bench.pieces.size - 1)
+    var after = copy game
+    for _ in 0..3 { after = pressed(after, piece, years) }
+    if [piece - 1, piece].all(i => after.bench.starts()[i] != game.bench.starts()[i]) {
+      return (game, piece)
+    }
+  }
+}
+
+// Whether every − and + is wholly on the bench, and clear of the others.
+fn are_buttons_in_reach(tab: BrowserTab) -> Bool {
+  bench = tab.bounding_box(css(".bench"))
+  buttons = tab.bounding_boxes(css(".gap button"))
+  buttons.all(button => bench.x <= button.x and button.x + button.width <= bench.x + bench.width)
+    and buttons.all(button => buttons.count(other => other.overlaps(button)) == 1)
+}
+
+test "at any gap, presses on one spot each do what its button said, and leave the rest in reach" {
+  set_time_limit(5m)
+  (pointer, width, height) = each(
+    (Pointer.finger, 360, 740),
+    (Pointer.finger, 820, 1180),
+    (Pointer.mouse, 1024, 768),
+    (Pointer.mouse, 1440, 900),
+  )
+
+  tab = if pointer == :finger { open_touch_screen(width, height) } else { open_game() }
+  tab.resize(width, height)
+  var rng = random.new(width)
+  for first in [-1, 1, -1, 1] {
+    (start, piece) = awkward_gap(first, edit rng)
+    var game = start
+    tab.store(:local, "expedition", json.encode(Logbook.of(game)), is_heard: false)
+    tab.reload()
+    core = game.bench.pieces[piece].core
+    name = "gap {piece - game.bench.top_piece(core)} of {words.core_name(core)}"
+    for years in [first, -first] {
+      button = if years > 0 { "Widen {name}" } else { "Narrow {name}" }
+      point = point_on(tab, button, across: 0.1 + 0.8 * rng.float())
+      for _ in 0..4 {
+        gap = game.bench.gap_above(piece) else panic("it's a top piece")
+        expected = if tab.is_disabled(button) { gap } else { gap + years }
+        press(tab, pointer, point)
+        wait([0ms, 1s][rng.below(2)])
+        game = pressed(game, piece, years)
+        expect tab.texts(css("[aria-label='Years in {name}']")) == ["{expected}"]
+        expect tab.stored(:local, "expedition") == json.encode(Logbook.of(game))
+        expect are_buttons_in_reach(tab)
+      }
+    }
+  }
+}
+
+test "a press does what its button said as it began, whatever moves before it ends" {
+  set_time_limit(3m)
+  pointer = each(Pointer.mouse, Pointer.finger)
+  tab = open_game()
+  drill(tab, "West", 110)
+  tab.click(plus)
+  for key in ["left", "right", "shift+right", "ctrl+z"] {
+    for (button, gap) in [(plus, "2"), (minus, "1")] {
+      tab.press_in(handle("Core 1"), "right")
+      put_down(tab, pointer, point_on(tab, button))
+      tab.press_in(handle("Core 1"), key)
+      lift(tab, pointer)
+      expect gap_of(tab, "Core 1") == gap
+      play.slide_to(tab, "Core 1", 5)
+    }
+  }
 }

@@ -138,6 +138,16 @@ pub fn with_gap_changed(
     result is not none
   }
 
+  // That gap changes by just those years, whichever part makes way, and no other gap changes.
+  claim if result is some(starts) {
+    every i in 1..bench.pieces.size {
+      if bench.pieces[i - 1].core == bench.pieces[i].core {
+        starts[i] - starts[i - 1]
+          == bench.pieces[i].start - bench.pieces[i - 1].start + if i == piece { years } else { 0 }
+      }
+    }
+  }
+
   first = bridge.loose_part(bench, piece)
   for part in [first, first.other()] {
     if part != first and has_green(bench, bridge, bench.part_of(piece, part)) { return none }
