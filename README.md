@@ -58,6 +58,15 @@ Deep cores can be matched with each other first, and brought to the bridge toget
 The ruler and the chart stay in sight as the lanes scroll. In a narrow window, each caption goes
 above its core, and a sign points to the sled while it's off to the side.
 
+## Presses and drags
+
+- **− and +** do what they said as the press began, when it's let go. Sliding a button's width away
+  calls it off.
+- **They stay where they were pressed,** so the next press on that spot does the same, even if the
+  crust has moved from under them. They rejoin it when the core is slid or carried, or another of
+  its gaps is pressed. The core's other pairs step aside for them, and every pair keeps two years
+  clear of the bench's ends.
+
 ## Undo
 
 The button by the switch puts the cores back as they lay before the last move, gaps and all, and
@@ -85,9 +94,9 @@ Further presses go further back, for up to 1,000 moves. There's no redo, and it 
 
 ## The rules that it keeps
 
-**Proved,** for every valley and every way of playing. The proofs cover the rules in site/src/rules/,
-and don't rule out a crash or a hang. That the page turns a press or a drag into the right move,
-heeds the switch, and shows the result, is only tested.
+**Proved,** for every valley and every way of playing. The proofs cover the rules in site/src/rules/
+and lanes.stet, and don't rule out a crash or a hang. That the page turns a press or a drag into the
+right move, heeds the switch, and shows the result, is only tested.
 
 - *The ice.* Every layer belongs to exactly one year, and has that year's snowfall and ash. Deeper
   layers are always older, and years go missing only at a crust, never more than three in a row.
@@ -112,8 +121,12 @@ heeds the switch, and shows the result, is only tested.
   It's never refused during play, and stops short only at an end of the bench, or because a core
   from the surface can't move. (`bench.stet`)
 - *− and +* never move another core that has a green piece. While the switch is off, they move no
-  other core at all, and − is enabled for every open gap. That a press changes the gap by one year
-  is only tested. (`rafts.stet`)
+  other core at all, and − is enabled for every open gap. The layout that an enabled one offers has
+  its gap changed by just the years asked for, and no other gap changed. That the bench takes that
+  layout is only tested. (`rafts.stet`)
+- *A core's pairs of − and +* are placed at least four years apart and two from the bench's ends, and
+  a pinned pair stays at its year. That a press pins its pair, and that four years is room enough, is
+  only tested. (`lanes.stet`)
 - *Undo* neither spends nor gives back a core or the try. Any earlier layout can be put back exactly,
   gaps and all, without moving the cores drilled since. That Undo does put back the layout from
   before the last move is only tested. (`moves.stet`)

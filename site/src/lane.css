@@ -53,6 +53,8 @@
   line-height: 16px;
   user-select: none;
 }
+/* The margin round a neighbor's button mustn't take the next press. */
+.gap.pinned { z-index: 2; }
 .selected .gap, .gap:hover { border-color: var(--crust); }
 
 .lost { padding: 0 8px; white-space: nowrap; }

@@ -2,7 +2,7 @@
 import browser
 import page
 import ./game
-import ./lanes
+import ./lanes { Pin }
 import ./rules/bench { Bench }
 import ./rules/bridge { Comparison }
 import ./rules/links
@@ -26,9 +26,7 @@ pub view Lane(bench: Bench, core: Int, is_cramped: Bool) {
   >
     <Caption bench={bench} core={core} is_above={is_cramped}/>
     <Handle bench={bench} core={core}/>
-    for piece in bench.top_piece(core) + 1..=bench.bottom_piece(core) {
-      <Gap bench={bench} piece={piece}/>
-    }
+    <Gaps bench={bench} core={core}/>
   </div>
 }
 
@@ -83,6 +81,16 @@ action scroll_after(core: Int) {
   past_left = min(0.0, handle.x - frame.x).floor()
   past_right = max(0.0, handle.x + handle.width - frame.x - frame.width).ceil()
   document.element(".bench-scroller").scroll_by(left: past_left + past_right)
+}
+
+// Keeps the bench where it is in the window, if the words above it gain or lose a line.
+action hold_bench_still() {
+  skip if running
+
+  before = page.rect(".bench") else return
+  await next_draw()
+  after = page.rect(".bench") else return
+  window.scroll_by(top: after.y - before.y)
 }
 
 // Takes back a move, and has the keys and the bench's window follow the core that's then selected.
@@ -172,49 +180,102 @@ view Handle(bench: Bench, core: Int) {
   ></div>
 }
 
-// The buttons at the crust above a piece. They stay with the side that won't move, so that they can
-// be pressed again and again.
-view Gap(bench: Bench, piece: Int) {
-  var pressed_at: Int? = none
-  live core = bench.pieces[piece].core
-  live name = "gap {piece - bench.top_piece(@core)} of {words.core_name(@core)}"
-  live years = bench.gap_above(piece) else 0
-  live upper_end = bench.pieces[piece - 1].end()
-  live lower_start = bench.pieces[piece].start
-
-  // Carried cores can make the other side move after all. The buttons then stay where they were.
-  live column = match @pressed_at {
-    some(column) if @upper_end <= column <= @lower_start => column
-    else => if game.bridge.loose_part(bench, piece) == :upper { @lower_start } else { @upper_end }
-  }
-
-  fn press(years: Int) {
-    @pressed_at = @column
-    game.change_gap(piece, years)
-  }
-
-  <div class="gap" style.left="{percent(bench, @column)}%" on.pointerleave={@pressed_at = none}>
-    if game.current.is_over() {
-      <span class="lost">"{@years} lost"</span>
-    } else {
-      <GapButton piece={piece} years={-1} label="Narrow {@name}" on.press={press(value)}>
-        "−"
-      </GapButton>
-      <output aria-label="Years in {@name}">{@years}</output>
-      <GapButton piece={piece} years={1} label="Widen {@name}" on.press={press(value)}>
-        "+"
-      </GapButton>
-    }
-  </div>
+// Where a core's pieces start.
+fn layout_of(bench: Bench, core: Int) -> List<Int> {
+  bench.pieces.filter(placed => placed.core == core).map(placed => placed.start)
 }
 
-// It's never really disabled, since it would then drop the keyboard's focus.
+// The side of the gap above a piece that isn't expected to move.
+fn still_side(bench: Bench, piece: Int) -> Int {
+  is_upper_loose = game.bridge.loose_part(bench, piece) == :upper
+  if is_upper_loose { bench.pieces[piece].start } else { bench.pieces[piece - 1].end() }
+}
+
+// The buttons at a core's crusts. Either side of a gap may move after all, so the pair that was
+// last pressed is pinned where it was, for as long as the core lies as one of its presses found or
+// left it.
+view Gaps(bench: Bench, core: Int) {
+  var last_pressed: Pin? = none
+  var layouts = Set<List<Int>>()
+  live pin = if @layouts.has(layout_of(bench, core)) and not game.current.is_over() {
+    @last_pressed
+  } else {
+    none
+  }
+
+  live first_piece = bench.top_piece(core) + 1
+  live columns = lanes.place_buttons(
+    List.filled_by(
+      bench.bottom_piece(core) - bench.top_piece(core),
+      gap => still_side(bench, @first_piece + gap),
+    ),
+    @pin,
+    bench.columns,
+  )
+
+  fn press(gap: Int, years: Int) {
+    pressed = Pin { gap, column: @columns[gap] }
+    if @pin != pressed { @layouts = Set.of([layout_of(game.bench, core)]) }
+    @last_pressed = pressed
+    hold_bench_still()
+    game.change_gap(@first_piece + gap, years)
+    @layouts.add(layout_of(game.bench, core))
+  }
+
+  for gap, column in @columns key gap {
+    piece = @first_piece + gap
+    years = bench.gap_above(piece) else 0
+    name = "gap {gap + 1} of {words.core_name(core)}"
+    <div class="gap" class.pinned={@pin?.gap == gap} style.left="{percent(bench, column)}%">
+      if game.current.is_over() {
+        <span class="lost">"{years} lost"</span>
+      } else {
+        <GapButton piece={piece} years={-1} label="Narrow {name}" on.press={press(gap, value)}>
+          "−"
+        </GapButton>
+        <output aria-label="Years in {name}">{years}</output>
+        <GapButton piece={piece} years={1} label="Widen {name}" on.press={press(gap, value)}>
+          "+"
+        </GapButton>
+      }
+    </div>
+  }
+}
+
+// Where a pointer went down on − or +, and the years that the button offered then.
+data Press { pointer: Int, x: F64, y: F64, years: Int }
+
+// A click goes to whatever is under the pointer when it lifts, so only the keys' clicks are heeded.
+// A pointer's press belongs to the button that it began on, unless it has slid away.
 view GapButton(piece: Int, years: Int, label: Str, children: view(), on.press: Int) {
+  var begun: Press? = none
+  live is_disabled = game.with_gap_changed(piece, years) is none
+
+  fn begin(event: PointerEvent) {
+    if event.button != 0 { return }
+    offered = if @is_disabled { 0 } else { years }
+    @begun = Press { pointer: event.id, x: event.client_x, y: event.client_y, years: offered }
+  }
+
+  fn finish(event: PointerEvent) {
+    press = @begun else return
+    if press.pointer != event.id { return }
+    @begun = none
+    slid = max((event.client_x - press.x).abs(), (event.client_y - press.y).abs())
+    if slid <= event.width { on.press(press.years) }
+  }
+
+  // It's never really disabled, since it would then drop the keyboard's focus. Hearing pointermove
+  // makes it hold on to the pointer.
   <button
     class="plain"
     aria-label={label}
-    aria-disabled={game.with_gap_changed(piece, years) is none}
-    on.click={on.press(years)}
+    aria-disabled={@is_disabled}
+    on.pointerdown={begin(event)}
+    on.pointermove={}
+    on.pointerup={finish(event)}
+    on.pointercancel={@begun = none}
+    on.click={if event.click_count == 0 { on.press(years) }}
   >
     children()
   </button>

@@ -27,11 +27,12 @@ fn point_on(tab: BrowserTab, button: Str, across: F64 = 0.5) -> Point {
   Point { x: box.x + box.width * across, y: box.y + box.height / 2.0 }
 }
 
+// This aims at the whole page, since a step would first scroll anything smaller into sight.
 fn put_down(tab: BrowserTab, pointer: Pointer, point: Point) {
-  bench = tab.bounding_box(css(".bench"))
-  (x, y) = (point.x - bench.x, point.y - bench.y)
-  if pointer == :finger { return tab.finger_down(css(".bench"), x, y) }
-  tab.point_at(css(".bench"), x, y)
+  page = tab.bounding_box(css("html"))
+  (x, y) = (point.x - page.x, point.y - page.y)
+  if pointer == :finger { return tab.finger_down(css("html"), x, y) }
+  tab.point_at(css("html"), x, y)
   tab.pointer_down()
 }
 
@@ -196,4 +197,62 @@ test "a press does what its button said as it began, whatever moves before it en
       play.slide_to(tab, "Core 1", 5)
     }
   }
+}
+
+test "a press that slides away is called off, and one that began disabled does nothing" {
+  pointer = each(Pointer.mouse, Pointer.finger)
+  tab = open_game()
+  drill(tab, "West", 110)
+  put_down(tab, pointer, point_on(tab, minus))
+  tab.press_in(plus, "enter")
+  lift(tab, pointer)
+  expect gap_of(tab, "Core 1") == "1"
+
+  put_down(tab, pointer, point_on(tab, plus))
+  if pointer == :finger {
+    tab.finger_move(plus, 11.0, 60.0)
+  } else {
+    tab.point_at(plus, 11.0, 60.0)
+  }
+
+  lift(tab, pointer)
+  expect gap_of(tab, "Core 1") == "1"
+}
+
+test "the buttons stay through Undo of their own presses, and rejoin the crust when the core slides" {
+  tab = open_game()
+  drill(tab, "West", 135)
+  tab.press_in(handle("Core 1"), "End")
+  for _ in 0..3 { tab.click(plus) }
+  pinned = tab.bounding_box(minus)
+  for _ in 0..3 { tab.click(minus) }
+  tab.press("ctrl+z")
+  expect tab.bounding_box(minus) == pinned
+
+  // The core's upper piece has five stripes.
+  tab.press_in(handle("Core 1"), "Home")
+  gap = tab.bounding_box(css(".lane[aria-label^='Core 1,'] .gap"))
+  crust = tab.bounding_box(css(".bench")).x + play.bench_x(tab, 5.0)
+  expect (gap.x + gap.width / 2.0 - crust).abs() < 1.0
+}
+
+test "the buttons stay under a finger when a press changes how many lines the hint takes" {
+  set_time_limit(2m)
+  tab = open_touch_screen(each(320, 360), 740)
+  drill(tab, "East", 0)
+
+  // At the page's very end, the browser would make up for a lost line itself.
+  tab.scroll_by(css("#head"), 0.0, -100.0)
+  button = "Widen gap 1 of Surface core"
+  point = point_on(tab, button)
+  var heights = List<F64>()
+  for gap in ["1", "2", "3"] {
+    press(tab, :finger, point)
+    wait(1s)
+    expect gap_of(tab, "Surface core") == gap
+    expect (point_on(tab, button).y - point.y).abs() <= 1.0
+    heights.push(tab.bounding_box(css(".coach")).height)
+  }
+
+  expect heights.min() != heights.max()
 }

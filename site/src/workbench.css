@@ -5,7 +5,7 @@
 
 .bench { position: relative; }
 #bench { position: absolute; inset: 0; width: 100%; height: 100%; }
-#head { position: sticky; top: 0; z-index: 2; display: block; width: 100%; background: var(--panel); }
+#head { position: sticky; top: 0; z-index: 3; display: block; width: 100%; background: var(--panel); }
 
 .welcome {
   position: absolute;
@@ -21,7 +21,7 @@
 .cramped .welcome { top: 330px; }
 .welcome b { display: block; margin-bottom: 6px; color: #e6f1fb; font: 400 1.4rem/1.25 var(--font-heading); }
 
-.sled-sign { position: relative; z-index: 3; display: flex; align-items: start; justify-content: end; height: 0; }
+.sled-sign { position: relative; z-index: 4; display: flex; align-items: start; justify-content: end; height: 0; }
 .sled-sign.left { justify-content: start; }
 .sled-sign button {
   width: auto;
