@@ -1,6 +1,12 @@
 // What can be seen together in a small window.
+import json
+import random
 import test_tabs { BoundingBox, BrowserTab, css }
 import ./play { drill, handle, open_touch_screen }
+import ./rules/core { Spot }
+import ./rules/expedition { Expedition }
+import ./rules/logbook { Logbook }
+import ./words
 
 with test_tabs
 
@@ -54,4 +60,43 @@ test "on a phone held sideways, each core can be seen together with the chart" {
     scroll_to(tab, core)
     expect is_seen_with_chart(tab, core, height)
   }
+}
+
+// Deep ice with every gap wide open. Core 1 is then 27 years long, and no core in any valley is
+// longer. There are also enough lanes to overflow any frame.
+fn with_longest_core() -> Expedition {
+  var game = Expedition(:expert, 2924, 2027)
+  for top in [155, 40, 100, 200, 245] { expect game.drill(Spot { side: :west, top }) }
+  for piece in 0..game.bench.pieces.size {
+    for _ in 0..3 {
+      expect game.arrange(game.bench.with_gap_changed(piece, 1, :lower) else continue)
+    }
+  }
+
+  expect game.bench.end_of(2) - game.bench.start_of(2) == 27
+  game
+}
+
+test "in any window from 360 by 320 up, any core can be brought under the chart and slid there" {
+  set_time_limit(5m)
+  var rng = random.new(1)
+  drawn = List.filled_by(4, _ => (360 + rng.below(900), 320 + rng.below(300)))
+  windows = [(360, 320), (360, 800), (1400, 320)] + drawn
+  (width, height) = windows[each(0..windows.size)]
+  game = with_longest_core()
+  tab = open_touch_screen(width, height)
+  tab.store(:local, "expedition", json.encode(Logbook.of(game)), is_heard: false)
+  tab.reload()
+  for core in List.filled_by(game.bench.spots.size, n => words.core_name(n)) {
+    scroll_to(tab, core)
+    expect is_seen_with_chart(tab, core, height)
+  }
+
+  scroll_to(tab, "Sled core")
+  year = play.year_of(tab, "Sled core")
+  column_width = tab.bounding_box(css(".bench")).width / F64(game.bench.columns)
+  tab.finger_down(handle("Sled core"), 50.0, 18.0)
+  tab.finger_move(handle("Sled core"), 50.0 - 2.0 * column_width, 18.0)
+  tab.finger_up()
+  expect play.year_of(tab, "Sled core") == year + 2 and is_seen_with_chart(tab, "Sled core", height)
 }
