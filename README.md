@@ -55,8 +55,9 @@ Deep cores can be matched with each other first, and brought to the bridge toget
   It never makes a raft by pulling a core out of the bridge or out of another raft, which could go
   round in circles. So if two rafts would join and the switch is off, it says to turn it on.
 
-The ruler and the chart stay in sight as the lanes scroll. In a narrow window, each caption goes
-above its core, and a sign points to the sled while it's off to the side.
+The ruler and the chart stay in sight as the lanes scroll. In any window of 360 × 320 or more, not
+counting scroll bars, each core can be brought on screen below them, with its − and +. In a narrow
+window, each caption goes above its core, and a sign points to the sled while it's off to the side.
 
 ## Presses and drags
 

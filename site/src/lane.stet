@@ -185,10 +185,14 @@ fn layout_of(bench: Bench, core: Int) -> List<Int> {
   bench.pieces.filter(placed => placed.core == core).map(placed => placed.start)
 }
 
-// The side of the gap above a piece that isn't expected to move.
-fn still_side(bench: Bench, piece: Int) -> Int {
-  is_upper_loose = game.bridge.loose_part(bench, piece) == :upper
-  if is_upper_loose { bench.pieces[piece].start } else { bench.pieces[piece - 1].end() }
+// Where the buttons for the gap above a piece belong: at the side that isn't expected to move, or
+// further into the gap if that keeps them from sticking out past the core.
+fn home_of(bench: Bench, piece: Int) -> Int {
+  core = bench.pieces[piece].core
+  (upper, lower) = (bench.pieces[piece - 1].end(), bench.pieces[piece].start)
+  side = if game.bridge.loose_part(bench, piece) == :upper { lower } else { upper }
+  reach = lanes.pair_width / 2
+  min(max(side, bench.start_of(core) + reach), bench.end_of(core) - reach).clamp(upper, lower)
 }
 
 // The buttons at a core's crusts. Either side of a gap may move after all, so the pair that was
@@ -207,7 +211,7 @@ view Gaps(bench: Bench, core: Int) {
   live columns = lanes.place_buttons(
     List.filled_by(
       bench.bottom_piece(core) - bench.top_piece(core),
-      gap => still_side(bench, @first_piece + gap),
+      gap => home_of(bench, @first_piece + gap),
     ),
     @pin,
     bench.columns,

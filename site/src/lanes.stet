@@ -45,7 +45,7 @@ fn bottom_of_lanes(count: Int, cramped: Bool) -> F64 {
 }
 
 // A gap's − and + are this many of the narrowest columns wide. Their size is in lane.css.
-const pair_width = 4
+pub const pair_width = 4
 
 // One of a core's gaps, counted from its top, whose buttons have to stay at this column.
 pub data Pin { gap: Int, column: Int }

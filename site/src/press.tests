@@ -238,7 +238,7 @@ test "the buttons stay through Undo of their own presses, and rejoin the crust w
 
 test "the buttons stay under a finger when a press changes how many lines the hint takes" {
   set_time_limit(2m)
-  tab = open_touch_screen(each(320, 360), 740)
+  tab = open_touch_screen(each(320, 346), 740)
   drill(tab, "East", 0)
 
   // At the page's very end, the browser would make up for a lost line itself.

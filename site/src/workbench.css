@@ -1,7 +1,11 @@
 .bench-scroller { position: relative; overflow-x: clip; padding: 0 4px; }
 
-/* The head can only stick to what scrolls, so a frame that scrolls sideways scrolls down too. */
-.bench-scroller.cramped { overflow: auto; max-height: max(100svh - 140px, 490px); }
+/* The head can only stick to what scrolls, so a frame that scrolls sideways scrolls down too. It has
+   to fit in the window, or the page would scroll the head away. */
+.bench-scroller.cramped { overflow: auto; max-height: clamp(100svh - 140px, 490px, 100svh - 40px); }
+
+/* On the narrowest phones it spreads into the margins, since the longest core takes 351 pixels. */
+.bench-scroller { margin-inline: clamp(-12px, (100% - 352px) / 2, 0px); }
 
 .bench { position: relative; }
 #bench { position: absolute; inset: 0; width: 100%; height: 100%; }
