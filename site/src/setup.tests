@@ -1,4 +1,4 @@
-import test_tabs { css, role }
+import test_tabs { css, role, wait }
 import ./play { build_bridge, drill, name_year, open_game }
 
 with test_tabs
@@ -64,4 +64,30 @@ test "after a bridge, the next level is offered" {
   expect tab.is_checked("Old hand") and not tab.is_visible(warning)
   tab.click("Set out")
   expect tab.count(css(".outcome")) == 0 and tab.is_enabled(css(".drill"))
+}
+
+test "Enter, pressed twice on New expedition, doesn't throw a game away" {
+  tab = open_game()
+  drill(tab, "West", 110)
+  tab.press_in("New expedition", "enter")
+  wait(each(200ms, 2s))
+  tab.press("enter")
+  for _ in 0..2 {
+    expect tab.is_visible("First season · Valley 1") and tab.is_visible("6 cores left · par 3")
+    expect tab.is_visible(play.handle("Core 1"))
+    tab.reload()
+  }
+}
+
+test "Enter in the Valley box still sets out, and so does a second Enter with nothing to lose" {
+  tab = open_game()
+  drill(tab, "West", 110)
+  tab.click("New expedition")
+  tab.type("Valley", "7")
+  tab.press("enter")
+  expect tab.is_visible("First season · Valley 7")
+  tab.press_in("New expedition", "enter")
+  offered = tab.value("Valley")
+  tab.press("enter")
+  expect offered != "7" and tab.is_visible("First season · Valley {offered}")
 }
