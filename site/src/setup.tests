@@ -91,3 +91,41 @@ test "Enter in the Valley box still sets out, and so does a second Enter with no
   tab.press("enter")
   expect offered != "7" and tab.is_visible("First season · Valley {offered}")
 }
+
+type Opening = click | enter | space | held_enter
+
+// Both of the page's steps that can't be taken back come after a dialog.
+test "however a dialog is opened, Enter pressed first thing in it never loses work" {
+  set_time_limit(2m)
+  opener = each("New expedition", "Date the sled")
+  opening = Opening.all[each(0..Opening.all.size)]
+  tab = open_game()
+  play.set_out(tab, if opening == :click { "First season" } else { "Deep ice" }, 77)
+  drill(tab, "West", 110)
+  tab.type("The sled's year", "2000")
+  saved = tab.stored(:local, "expedition")
+  if opening != :click { tab.focus(opener) }
+  match opening {
+    :click => tab.click(opener)
+    :enter => tab.press("enter")
+    :space => tab.press("space")
+    :held_enter => tab.key_down("enter")
+  }
+
+  expect tab.count(css("dialog[open]")) == 1
+  wait(if opening == :click { 5s } else { 0s })
+  if opening == :held_enter { tab.key_repeat("enter") } else { tab.press("enter") }
+  expect tab.stored(:local, "expedition") == saved
+}
+
+test "nor does it when the warning comes later, because another tab has drilled" {
+  set_time_limit(2m)
+  first = open_game()
+  second = open_game()
+  first.press_in("New expedition", "enter")
+  drill(second, "West", 110)
+  wait(1s)
+  expect first.is_visible(warning)
+  first.press("enter")
+  expect first.is_visible("First season · Valley 1") and first.is_visible("6 cores left · par 3")
+}
