@@ -19,7 +19,8 @@ match their stripes, until an unbroken bridge runs from today's surface to the s
 There are three levels of 9,999 valleys each, and the same level and number always give the same
 ice. The lamp gives hints, and Undo takes back a slip. Every move is saved in the browser, and open
 tabs share one expedition, though each has its own aim, lamp and switch. The surface has the year in
-which the player set out, by their own calendar.
+which the player set out, by their own calendar. While "New expedition" warns that a game would be
+abandoned, the keys start on Cancel.
 
     stet run --watch    # serves it at http://127.0.0.1:8080, and needs Node 22.15 or later
     stet test           # the page's tests need Chromium

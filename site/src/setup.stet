@@ -15,6 +15,7 @@ fn suggested_level() -> Level {
 pub view Setup(on.close) {
   var level = suggested_level()
   var number: ValleyNumber? = 1 + Random.below(9999)
+  live would_lose_work = not game.current.is_over() and game.current.cores_drilled() > 0
 
   fn set_out() {
     game.begin(@level, @number else return)
@@ -54,11 +55,12 @@ pub view Setup(on.close) {
         }
         <small>"Give a friend the level and this number, and they'll get the same ice."</small>
       </label>
-      if not game.current.is_over() and game.current.cores_drilled() > 0 {
+      if @would_lose_work {
         <p class="warning">"The expedition that you're on will be abandoned."</p>
       }
       <footer>
-        <button type="button" on.click={on.close()}>"Cancel"</button>
+        // Enter would set out from anywhere else in the form.
+        <button type="button" autofocus={@would_lose_work} on.click={on.close()}>"Cancel"</button>
         <button class="primary">"Set out"</button>
       </footer>
     </form>
