@@ -54,6 +54,64 @@ async function checkChartKeyAndSupply(tab, theme) {
   expect(unlikeSpent.length === 6, `the spent core is unlike the six others in the ${theme} theme`);
 }
 
+// What speaks by its colors alone: a canvas, the stars, and any empty element that's painted.
+function findPictures() {
+  const isPainted = ({ backgroundColor, backgroundImage, borderTopWidth }) =>
+    backgroundColor !== "rgba(0, 0, 0, 0)" || backgroundImage !== "none" || borderTopWidth !== "0px";
+  const elements = [...document.querySelectorAll("main *")];
+  const pictures = elements.filter(it =>
+    it.matches("canvas, [role=img]") || (it.matches(":empty:not(input)") && isPainted(getComputedStyle(it))));
+  return pictures.map(it => ({ index: elements.indexOf(it), name: it.cloneNode().outerHTML }));
+}
+
+// The inside of each button that's in sight and can be pressed.
+function findButtonFaces() {
+  return [...document.querySelectorAll("button:enabled:not([aria-disabled=true])")].flatMap(button => {
+    const { x, y, width, height } = button.getBoundingClientRect();
+    const isInSight = button.contains(document.elementFromPoint(x + width / 2, y + height / 2));
+    return isInSight ? [{ x: x + 4, y: y + 4, width: width - 8, height: height - 8 }] : [];
+  });
+}
+
+async function colorsOf(tab, pictures) {
+  const boxes = await tab.boxes("main *");
+  return tab.colorsIn(pictures.map(({ index }) => boxes[index]));
+}
+
+const isNear = (one, other) => one.every((part, i) => Math.abs(part - other[i]) <= 8);
+
+const shareOf = (wanted, colors) =>
+  colors.filter(({ color }) => isNear(color, wanted)).reduce((sum, { share }) => sum + share, 0);
+
+// Every picture keeps each of its main colors, including the one behind it, and every button that
+// can be pressed can be read.
+async function checkEverything(tab, game, width) {
+  await tab.open(game, "ordinary", width);
+  const pictures = await tab.run(findPictures);
+  const ordinary = await colorsOf(tab, pictures);
+  expect(pictures.length >= 9, "the canvases, the key's samples and the cores or stars were found");
+  for (const theme of ["light", "dark"]) {
+    const where = `in the ${theme} theme at ${width} pixels`;
+    await tab.open(game, theme, width);
+    for (const [i, colors] of (await colorsOf(tab, pictures)).entries()) {
+      const main = ordinary[i].filter(({ share }) => share >= 0.03);
+      const keepsColors = main.every(({ color, share }) => shareOf(color, colors) >= share / 2);
+      expect(keepsColors, `${pictures[i].name} keeps its colors ${where}`);
+    }
+
+    const faces = await tab.run(findButtonFaces);
+    for (const [i, colors] of (await tab.colorsIn(faces)).entries()) {
+      expect(standsOut(colors), `the button at ${JSON.stringify(faces[i])} can be read ${where}`);
+    }
+  }
+}
+
 await withTab(async tab => {
   for (const theme of ["ordinary", "light", "dark"]) await checkChartKeyAndSupply(tab, theme);
+  const fresh = { ...game, drilled: [], starts: [0, 5, 22] };
+  const raft = { ...game, starts: [0, 5, 22, 18, 27] };
+  const guessed = { ...game, answer: 1999 };
+  for (const state of [fresh, raft, guessed]) {
+    for (const width of [1280, 420]) await checkEverything(tab, state, width);
+  }
 });
