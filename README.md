@@ -23,7 +23,7 @@ which the player set out, by their own calendar. While "New expedition" warns th
 abandoned, the keys start on Cancel.
 
     stet run --watch    # serves it at http://127.0.0.1:8080, and needs Node 22.15 or later
-    stet test           # the page's tests need Chromium
+    stet test --scripts # the page's tests need Chromium
     stet prove
     stet release        # writes the site to site/dist
 
@@ -59,6 +59,9 @@ Deep cores can be matched with each other first, and brought to the bridge toget
 The ruler and the chart stay in sight as the lanes scroll. In any window of 360 × 320 or more, not
 counting scroll bars, each core can be brought on screen below them, with its − and +. In a narrow
 window, each caption goes above its core, and a sign points to the sled while it's off to the side.
+
+In a high-contrast theme, the bench, the key's samples, the supply of cores, the stars and the lit
+lamp keep their own colors, on their own dark ground. The rest of the page follows the theme.
 
 ## Presses and drags
 
@@ -180,7 +183,7 @@ edits their save.
   tabs. A damaged save gives a fresh start.
 - All that the page draws, says and does, including the years on the ruler and the wording of
   scores, hints and the verdict. Its tests use the pointer, touch and the keys, and read back its
-  words and pixels of its canvases.
+  words and pixels of its canvases. test/high_contrast.mjs reads screenshots of it in forced colors.
 
 ## The code
 

@@ -76,3 +76,11 @@ dialog h2 { font-family: var(--font-heading); font-size: 1.4rem; font-weight: 50
   /* This leaves the bench its 352 pixels in workbench.css. */
   .panel:not(.site) { margin-inline: clamp(-7px, (100% - 354px) / 2, 0px); }
 }
+
+/* A high-contrast theme can't recolor a canvas, and would wipe out what speaks by color alone. So
+   these keep their colors, and bring the panel's with them to stand on. */
+@media (forced-colors: active) {
+  .bench-scroller, .legend i, .pips, .stars { forced-color-adjust: none; }
+  .bench-scroller, .pips, .stars { background: var(--panel); }
+  .bench-scroller, .legend i, .pips, .stars { border-radius: 3px; box-shadow: 0 0 0 3px var(--panel); }
+}

@@ -9,3 +9,8 @@ h2 { margin: 0; color: var(--bridge); font-size: 1.2rem; font-weight: 500; }
 @media (max-width: 1200px) {
   .hint { min-height: 3lh; }
 }
+
+/* A lit lamp keeps its color in a high-contrast theme, so it needs something dark behind it. */
+@media (forced-colors: active) {
+  button[aria-pressed="true"] { background: var(--panel); }
+}

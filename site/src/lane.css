@@ -66,6 +66,7 @@
   height: 16px;
   min-height: 0;
   padding: 0;
+  border: 0;
   border-radius: 8px;
   color: inherit;
   font: 600 15px/16px var(--font-sans);
