@@ -157,6 +157,21 @@ test "two fingers that drag at once make one move" {
   expect pair(tab) == (2020, 2005) and selected(tab) == "Sled core"
 }
 
+test "a second finger's tap on a held core doesn't end the drag" {
+  tab = play.open_touch_screen(820, 1180)
+  tab.focus(handle("Sled core"))
+  bench = css(".bench")
+  tab.finger_down(bench, play.bench_x(tab, 25.5), 194.0)
+  tab.finger_move(bench, play.bench_x(tab, 20.5), 194.0)
+  tab.finger_down(bench, play.bench_x(tab, 26.5), 194.0, finger: 2)
+  tab.finger_up(finger: 2)
+  tab.finger_move(bench, play.bench_x(tab, 16.5), 194.0)
+  expect year_of(tab, "Sled core") == 2014 and tab.is_disabled("Undo")
+  tab.finger_up()
+  tab.click("Undo")
+  expect year_of(tab, "Sled core") == 2005 and tab.is_disabled("Undo")
+}
+
 test "a drag that's let go under a dialog still ends" {
   tab = open_game()
   pull(tab, "Sled core", [2015])
