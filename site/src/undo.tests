@@ -1,4 +1,5 @@
 // Undo on the page. The first valley's layers are in play.tests.
+import random
 import test_tabs { BrowserTab, css, wait }
 import ./play {
   drag_to, gap_of, handle, open_game, pair, pull, raft_switch, rafts, with_core_1_at, year_of,
@@ -170,6 +171,69 @@ test "a second finger's tap on a held core doesn't end the drag" {
   tab.finger_up()
   tab.click("Undo")
   expect year_of(tab, "Sled core") == 2005 and tab.is_disabled("Undo")
+}
+
+// The pointer that holds the core, and the columns that it and the core had at its press.
+data Holder { pointer: Int, pressed_at: Int, start: Int }
+
+test "however a mouse and two fingers take turns on a core, a drag is its first pointer's alone" {
+  set_time_limit(3m)
+  var rng = random.new(each(1, 2, 3))
+  tab = open_game()
+  bench = css(".bench")
+
+  // Pointer 0 is the mouse. The sled core is 12 columns long, and its lane's middle is at 194.
+  var is_down = [false, false, false]
+  var holder: Holder? = none
+  var start = 22, earlier = List<Int>()
+  for step in 0..43 {
+    is_ending = step >= 40
+    pointer = if is_ending { step - 40 } else { rng.below(3) }
+    if not is_down[pointer] {
+      if is_ending { continue }
+      column = start + rng.below(12)
+      x = play.bench_x(tab, F64(column) + 0.5)
+      if pointer == 0 {
+        tab.point_at(bench, x, 194.0)
+        tab.pointer_down()
+      } else {
+        tab.finger_down(bench, x, 194.0, finger: pointer)
+      }
+
+      is_down[pointer] = true
+      if holder is none { holder = Holder { pointer, pressed_at: column, start } }
+    } else if is_ending or rng.below(2) == 0 {
+      if pointer == 0 { tab.pointer_up() } else { tab.finger_up(finger: pointer) }
+      is_down[pointer] = false
+      if holder is some(held) and held.pointer == pointer {
+        if start != held.start { earlier.push(held.start) }
+        holder = none
+      }
+    } else {
+      column = rng.below(34)
+      x = play.bench_x(tab, F64(column) + 0.5)
+      if pointer == 0 {
+        tab.point_at(bench, x, 194.0)
+      } else {
+        tab.finger_move(bench, x, 194.0, finger: pointer)
+      }
+
+      if holder is some(held) and held.pointer == pointer {
+        start = (held.start + column - held.pressed_at).clamp(0, 22)
+      }
+    }
+
+    expect year_of(tab, "Sled core") == 2027 - start
+    expect tab.is_enabled("Undo") == (holder is none and not earlier.is_empty())
+  }
+
+  expect not earlier.is_empty()
+  for column in reverse earlier {
+    tab.click("Undo")
+    expect year_of(tab, "Sled core") == 2027 - column
+  }
+
+  expect tab.is_disabled("Undo")
 }
 
 test "a drag that's let go under a dialog still ends" {
