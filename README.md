@@ -71,6 +71,8 @@ lamp keep their own colors, on their own dark ground. The rest of the page follo
   crust has moved from under them. They rejoin it when the core is slid or carried, or another of
   its gaps is pressed. The core's other pairs step aside for them, and every pair keeps two years
   clear of the bench's ends.
+- **A drag** belongs to the finger or mouse that began it, until that lifts. Another on the same core
+  does nothing.
 
 ## Undo
 

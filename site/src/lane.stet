@@ -106,8 +106,11 @@ view Handle(bench: Bench, core: Int) {
   live start = bench.start_of(core)
   live length = bench.end_of(core) - @start
 
+  // A drag belongs to the pointer that began it, and any other on this core does nothing.
+  fn is_holder(event: PointerEvent) -> Bool { @grip?.pointer == event.id }
+
   fn take_hold(event: PointerEvent) {
-    if event.button != 0 { return }
+    if event.button != 0 or (@grip is not none and not is_holder(event)) { return }
     game.take_hold(core)
     @grip = Grip {
       pointer: event.id,
@@ -120,7 +123,7 @@ view Handle(bench: Bench, core: Int) {
 
   fn follow(event: PointerEvent) {
     held = @grip else return
-    if held.pointer != event.id { return }
+    if not is_holder(event) { return }
     columns = ((event.client_x - held.x) / held.column_width).round()
     by = columns.to_int_clamped(-bench.columns, bench.columns)
     game.slide(core, held.column + by, held.carried)
@@ -173,9 +176,9 @@ view Handle(bench: Bench, core: Int) {
     on.focus={game.select(core)}
     on.pointerdown={take_hold(event)}
     on.pointermove={follow(event)}
-    on.pointerup={let_go()}
-    on.lostpointercapture={let_go()}
-    on.pointercancel={put_back()}
+    on.pointerup={if is_holder(event) { let_go() }}
+    on.lostpointercapture={if is_holder(event) { let_go() }}
+    on.pointercancel={if is_holder(event) { put_back() }}
     on.keydown={press(event)}
   ></div>
 }
