@@ -99,6 +99,13 @@ Further presses go further back, for up to 1,000 moves. There's no redo, and it 
 - **Replays stay unmarked.** Setting out in the same valley again gives back the cores and the try.
 - **Hints needn't earn the third star.** They can't see the dates, and often take too many cores.
 
+These limits stay too:
+
+- **A damaged save** gives a fresh start, with no notice.
+- **A held core keeps its year** if the bench is scrolled under it.
+- **Other tabs keep their switch** if nothing has been drilled and one sets out again in the same
+  valley, since that counts as a move there.
+
 ## The rules that it keeps
 
 **Proved,** for every valley and every way of playing. The proofs cover the rules in site/src/rules/
@@ -181,6 +188,8 @@ edits their save.
   carries, and where the radar lets the drill go.
 - What counts as one move, which core Undo selects, and when moves are forgotten. Random games are
   taken back to their start, beside a model that keeps every bench whole.
+- That a press of − or + does what its button said, and that a drag stays with its pointer. Both are
+  tried at random, by mouse and by finger. Phones, touch and themes are Chromium's emulation.
 - That every game's save is accepted, and that it's written after each move or Undo and shared by
   tabs. A damaged save gives a fresh start.
 - All that the page draws, says and does, including the years on the ruler and the wording of
