@@ -50,13 +50,11 @@ pub const pair_width = 4
 // One of a core's gaps, counted from its top, whose buttons have to stay at this column.
 pub data Pin { gap: Int, column: Int }
 
-// The first and last columns at which a gap's buttons leave room on the bench for the core's
-// others.
+// The first and last columns at which a gap's buttons leave room for the core's other pairs.
 fn leftmost(gap: Int) -> Int { pair_width / 2 + pair_width * gap }
 fn rightmost(gap: Int, gaps: Int, columns: Int) -> Int { columns - leftmost(gaps - 1 - gap) }
 
-// The column for the middle of each gap's buttons, as near to the one that's wanted as there's
-// room.
+// The column for the middle of each gap's buttons, as near to the wanted one as there's room.
 pub fn place_buttons(wanted: [Int], pin: Pin?, columns: Int) -> List<Int> {
   require pair_width * wanted.size <= columns
   require if pin is some(Pin { gap, column }) {
@@ -67,6 +65,9 @@ pub fn place_buttons(wanted: [Int], pin: Pin?, columns: Int) -> List<Int> {
   claim result.size == wanted.size
   claim if pin is some(Pin { gap, column }) { result[gap] == column }
   claim every gap in 1..result.size { result[gap] - result[gap - 1] >= pair_width }
+  claim every column in result { pair_width / 2 <= column <= columns - pair_width / 2 }
+
+  // So any of them can be pinned next.
   claim every gap, column in result {
     leftmost(gap) <= column <= rightmost(gap, wanted.size, columns)
   }
