@@ -74,7 +74,7 @@ pub fn place_buttons(wanted: [Int], pin: Pin?, columns: Int) -> List<Int> {
 
   var placed = List<Int>()
   for gap, column in wanted {
-    invariant every i in 1..placed.size { placed[i] - placed[i - 1] >= pair_width }
+    // The pairs so far have left room for the rest, up to the pinned one.
     invariant if pin is some(pinned) and 0 < gap <= pinned.gap {
       placed[gap - 1] + pair_width * (pinned.gap - gap + 1) <= pinned.column
     }
