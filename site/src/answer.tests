@@ -72,6 +72,17 @@ test "a year that the bridge contradicts is queried" {
   ]
 }
 
+test "a wrong year is answered with the true one, how far out it was, and the sled's cargo" {
+  tab = open_game()
+  name_year(tab, 2000)
+  tab.click("Name 2000")
+  expect tab.texts(css(".account > *")) == [
+    "The sled was lost in 1999, not 2000.",
+    "You were 1 year out. Your cores now lie at their true years.",
+    "Under its tarpaulin is a sack of mail. The top letter begins, “Home by spring.”",
+  ]
+}
+
 test "a blank, half-typed or impossible year isn't taken" {
   tab = open_game()
   for typed in ["", "19", "1993", "2028", "1999.5"] {

@@ -118,6 +118,19 @@ test "setting out again in another tab starts this one afresh, even in the same 
   expect own_state(first) == ["true", "", "Drill East 0–10 m", "Sled core", "on"]
 }
 
+test "with nothing drilled, setting out again in the same valley is only a move to another tab" {
+  set_time_limit(2m)
+  first = open_game()
+  second = open_game()
+  first.click(play.raft_switch)
+  play.drag_to(first, "Sled core", 2010)
+  wait(1s)
+  set_out(second, "First season", 1)
+  wait(1s)
+  expect play.year_of(first, "Sled core") == 2005
+  expect not first.is_checked(play.raft_switch) and first.is_disabled("Undo")
+}
+
 test "on New Year's Eve, the surface has the year of the player's own calendar" {
   (zone, year) = each(("America/Los_Angeles", 2027), ("Europe/Paris", 2028))
   tab = open_blank_tab()

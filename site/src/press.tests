@@ -219,6 +219,42 @@ test "a press that slides away is called off, and one that began disabled does n
   expect gap_of(tab, "Core 1") == "1"
 }
 
+test "a press of a disabled button still selects its core" {
+  tab = open_game()
+  press(tab, each(Pointer.mouse, Pointer.finger), point_on(tab, "Narrow gap 1 of Surface core"))
+  expect tab.texts(css(".selected .caption b")) == ["Surface core"]
+  expect gap_of(tab, "Surface core") == "0" and tab.is_disabled("Undo")
+}
+
+test "the right mouse button doesn't press +, and Ctrl+Left doesn't slide a core" {
+  tab = open_game()
+  tab.right_click("Widen gap 1 of Surface core")
+  tab.press_in(handle("Sled core"), "ctrl+left")
+  expect gap_of(tab, "Surface core") == "0" and year_of(tab, "Sled core") == 2005
+  expect tab.is_disabled("Undo")
+}
+
+// How far the middle of Core 1's buttons is from the line after a year on the ruler.
+fn buttons_from_line_after(tab: BrowserTab, year: Int) -> F64 {
+  buttons = tab.bounding_box(css(".lane[aria-label^='Core 1,'] .gap"))
+  line = tab.bounding_box(css(".bench")).x + play.bench_x(tab, F64(2027 - year + 1))
+  (buttons.x + buttons.width / 2.0 - line).abs()
+}
+
+test "the buttons stay where they were first pressed, until a reload puts them under the crust" {
+  tab = open_game()
+  tab.resize(1366, 900)
+  drill(tab, "West", 135)
+  tab.press_in(handle("Core 1"), "End")
+  for _ in 0..3 { tab.click(plus) }
+  for _ in 0..3 { tab.click(minus) }
+  expect pair(tab) == (2006, 2005) and gap_of(tab, "Core 1") == "0"
+  expect buttons_from_line_after(tab, 2000) < 1.0
+  tab.reload()
+  expect pair(tab) == (2006, 2005) and gap_of(tab, "Core 1") == "0"
+  expect buttons_from_line_after(tab, 2002) < 1.0
+}
+
 test "the buttons stay through Undo of their own presses, and rejoin the crust when the core slides" {
   tab = open_game()
   drill(tab, "West", 135)

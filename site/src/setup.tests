@@ -66,6 +66,21 @@ test "after a bridge, the next level is offered" {
   expect tab.count(css(".outcome")) == 0 and tab.is_enabled(css(".drill"))
 }
 
+test "after a right guess, the same level is offered, and another valley has another cargo" {
+  tab = open_game()
+  name_year(tab, 1999)
+  tab.click("Name 1999")
+  expect tab.name_of(css(".stars")) == "1 of 3 stars"
+  tab.click("New expedition")
+  expect tab.is_checked("First season") and not tab.is_checked("Old hand")
+  tab.type("Valley", "12")
+  tab.click("Set out")
+  name_year(tab, 2027)
+  tab.click("Name 2027")
+  expect tab.texts(css(".account > :last-child"))
+    == ["It carries eleven tins of peaches, and no can opener."]
+}
+
 test "Enter, pressed twice on New expedition, doesn't throw a game away" {
   tab = open_game()
   drill(tab, "West", 110)

@@ -129,6 +129,18 @@ test "a move in another tab makes this one forget, and its Undo shows in both" {
   }
 }
 
+test "so does a core that's drilled in another tab" {
+  set_time_limit(2m)
+  first = open_game()
+  second = open_game()
+  drag_to(first, "Sled core", 2010)
+  wait(1s)
+  expect first.is_enabled("Undo")
+  play.drill(second, "West", 110)
+  wait(1s)
+  expect pair(first) == (2022, 2010) and first.is_disabled("Undo")
+}
+
 test "a move that another tab makes during a drag is never taken back here" {
   set_time_limit(2m)
   first = open_game()
@@ -156,6 +168,22 @@ test "two fingers that drag at once make one move" {
   tab.finger_up(finger: 2)
   tab.click("Undo")
   expect pair(tab) == (2020, 2005) and selected(tab) == "Sled core"
+}
+
+test "a second finger's tap on + during a drag is part of that move" {
+  tab = play.open_touch_screen(820, 1180)
+  tab.focus(handle("Sled core"))
+  bench = css(".bench")
+  tab.finger_down(bench, play.bench_x(tab, 25.5), 194.0)
+  tab.finger_move(bench, play.bench_x(tab, 20.5), 194.0)
+  tab.finger_down("Widen gap 1 of Surface core", 11.0, 8.0, finger: 2)
+  tab.finger_up(finger: 2)
+  expect year_of(tab, "Sled core") == 2010 and gap_of(tab, "Surface core") == "1"
+  expect tab.is_disabled("Undo")
+  tab.finger_up()
+  tab.click("Undo")
+  expect year_of(tab, "Sled core") == 2005 and gap_of(tab, "Surface core") == "0"
+  expect selected(tab) == "Sled core" and tab.is_disabled("Undo")
 }
 
 test "a second finger's tap on a held core doesn't end the drag" {

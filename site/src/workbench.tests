@@ -157,6 +157,24 @@ test "a touch that's interrupted puts the core back" {
   expect years_of(tab, "Sled core") == "2005 to 1994"
 }
 
+test "a held core keeps its year when the bench is scrolled under it" {
+  tab = open_game()
+  tab.resize(500, 900)
+  play.set_out(tab, "Deep ice", 1)
+  expect play.year_of(tab, "Sled core") == 1979
+  tab.hover(handle("Sled core"))
+  held = tab.bounding_box(handle("Sled core"))
+  tab.pointer_down()
+  tab.point_at(handle("Sled core"), held.width / 2.0 - 26.0, held.height / 2.0)
+  before = tab.bounding_box(css(".bench")).x
+  tab.scroll_by(css(".bench-scroller"), -200.0, 0.0)
+  expect tab.bounding_box(css(".bench")).x == before + 200.0
+  tab.pointer_up()
+  expect play.year_of(tab, "Sled core") == 1981
+  tab.click("Undo")
+  expect play.year_of(tab, "Sled core") == 1979
+}
+
 test "the surface core doesn't slide" {
   tab = open_game()
   tab.press_in(handle("Surface core"), "right")
