@@ -1,27 +1,21 @@
 import icons { Icon }
 import widgets/dialog
-import widgets/shortcuts
 import ./answer { AnswerForm, Outcome }
 import ./coach { Coach }
 import ./drill_site { DrillSite }
 import ./game
 import ./guide { Instructions, Legend }
-import ./lane { undo_and_follow }
+import ./raft_switch { RaftSwitch }
 import ./rules/verdict { Verdict }
 import ./setup { Setup }
-import ./workbench { RaftSwitch, UndoButton, Workbench }
+import ./undo { UndoButton, undo_by_key }
+import ./workbench { Workbench }
 
 view Page() {
   var is_setting_up = false
   var is_reading = false
 
-  fn press(event: KeyEvent) {
-    if event.in_text_field or shortcuts.keys_of(event) != "mod+z" { return }
-    event.prevent_default()
-    undo_and_follow()
-  }
-
-  <main class="dark" on.keydown={press(event)}>
+  <main class="dark" on.keydown={undo_by_key(event)}>
     <header>
       <hgroup>
         <h1>"Stripes in Two Glaciers"</h1>

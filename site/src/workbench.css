@@ -38,11 +38,3 @@
   color: #fff;
   font: 600 12px/24px var(--font-sans);
 }
-
-.raft-switch { color: var(--faint); font-size: 13px; font-weight: 400; }
-.undo { flex: none; border-color: #9cc8ff44; background: #24466b; touch-action: manipulation; }
-
-/* The switch's words take two lines, so that Undo doesn't crowd the hint. */
-@media (min-width: 521px) {
-  .raft-switch { max-width: 10.5em; line-height: 1.1; }
-}

@@ -1,13 +1,12 @@
 // The bench: a canvas, with each core's controls laid over it.
 import browser
-import icons { Icon }
 import ./game
-import ./lane { Lane, undo_and_follow }
-import ./lanes
 import ./paint/bench_picture { Picture }
 import ./paint/motion { Motion }
 import ./paint/pen
 import ./words
+import ./workbench/geometry
+import ./workbench/lane { Lane }
 
 // This is in workbench.css too.
 const frame_padding = 4.0
@@ -19,8 +18,8 @@ pub view Workbench() {
   var width_in_sight = 0.0
   var motion = Motion {}
   live bench = game.bench
-  live cores_from_top = lanes.order(@bench)
-  live is_cramped = @frame_width > 0.0 and lanes.is_cramped(@bench, @frame_width)
+  live cores_from_top = geometry.order(@bench)
+  live is_cramped = @frame_width > 0.0 and geometry.is_cramped(@bench, @frame_width)
   live picture = Picture {
     bench: @bench,
     bridge: game.bridge,
@@ -40,14 +39,14 @@ pub view Workbench() {
     canvas = document.element("canvas#bench")
     head = document.element("canvas#head")
     goal = Motion.at_rest(@bench, game.bridge.length, @is_cramped)
-    height = lanes.height(@bench, @is_cramped)
+    height = geometry.height(@bench, @is_cramped)
     var seconds = 1.0 / 60.0, last_frame: F64? = none
     loop {
       if pen.prefers_stillness() { @motion = goal } else { @motion.approach(goal, seconds) }
       @picture.draw(pen.prepare(canvas, @width, height) else return, @motion)
 
       // The top of the picture is copied to a canvas that sticks to the top of the window.
-      head_pen = pen.prepare(head, @width, lanes.head_height) else return
+      head_pen = pen.prepare(head, @width, geometry.head_height) else return
       head_pen.draw_image(canvas, 0, 0, @width, height)
       if @motion == goal { return }
 
@@ -81,8 +80,8 @@ pub view Workbench() {
   >
     <div
       class="bench"
-      style.min-width="{@bench.columns * lanes.narrowest_column}px"
-      style.height="{lanes.height(@bench, @is_cramped)}px"
+      style.min-width="{@bench.columns * geometry.narrowest_column}px"
+      style.height="{geometry.height(@bench, @is_cramped)}px"
     >
       <canvas
         id="bench"
@@ -90,7 +89,7 @@ pub view Workbench() {
         aria-label="The bench, with a bridge of {game.bridge.length.with_noun("year", "years")}"
         on.mount={follow_width(element)}
       ></canvas>
-      <canvas id="head" aria-hidden="true" style.height="{lanes.head_height}px"></canvas>
+      <canvas id="head" aria-hidden="true" style.height="{geometry.head_height}px"></canvas>
       for core in @cores_from_top {
         <Lane bench={@bench} core={core} is_cramped={@is_cramped}/>
       }
@@ -120,24 +119,4 @@ view SledSign(x: F64, frame_width: F64) {
       </button>
     }
   </div>
-}
-
-// Like − and +, it's never really disabled, since it would then drop the keyboard's focus.
-pub view UndoButton() {
-  <button class="undo small" aria-disabled={not game.can_undo} on.click={undo_and_follow()}>
-    <Icon name={icons.undo_2}/>
-    "Undo"
-  </button>
-}
-
-pub view RaftSwitch() {
-  <label class="raft-switch">
-    <input
-      type="checkbox"
-      role="switch"
-      checked={game.moves_together}
-      on.change={game.set_moves_together(checked)}
-    />
-    {words.raft_switch}
-  </label>
 }

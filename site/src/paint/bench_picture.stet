@@ -1,11 +1,11 @@
 // The bench: a ruler of years, a chart of snowfall, and the cores in their lanes.
 import browser
-import ../lanes { chart_height, ruler_height, tube_height }
 import ../rules/bench { Bench }
 import ../rules/bridge { Bridge, Comparison }
 import ../rules/core { Piece }
 import ../rules/flag { Flag }
 import ../rules/links
+import ../workbench/geometry { chart_height, ruler_height, tube_height }
 import ./colors
 import ./ice
 import ./motion { Motion }
@@ -27,7 +27,7 @@ pub data Picture {
 fn Picture.column_width(self) -> F64 { @width / F64(@bench.columns) }
 fn Picture.left_of(self, column: Int) -> F64 { F64(column) * @column_width() }
 fn Picture.middle_of(self, column: Int) -> F64 { @left_of(column) + @column_width() / 2.0 }
-fn Picture.top_of(self, core: Int) -> F64 { lanes.top_of(@bench, core, @is_cramped) }
+fn Picture.top_of(self, core: Int) -> F64 { geometry.top_of(@bench, core, @is_cramped) }
 
 pub fn Picture.draw(self, pen: Pen, motion: Motion) {
   @draw_grid(pen)
@@ -129,7 +129,7 @@ fn Picture.draw_ruler(self, pen: Pen) {
 }
 
 fn Picture.draw_grid(self, pen: Pen) {
-  height = lanes.height(@bench, @is_cramped)
+  height = geometry.height(@bench, @is_cramped)
   for column in 0..@bench.columns by 2 {
     strip = Box { x: @left_of(column), y: ruler_height, width: @column_width(), height }
     fill_box(pen, strip, "#9cc8ff08")

@@ -1,6 +1,6 @@
 // Where things are drawn while they glide to where they belong.
-import ../lanes
 import ../rules/bench { Bench }
+import ../workbench/geometry
 
 pub data Place { column: F64, y: F64 }
 
@@ -11,7 +11,7 @@ pub fn Motion.at_rest(bench: Bench, bridge_length: Int, is_cramped: Bool) -> Mot
   Motion {
     places: bench.pieces.map(placed => Place {
       column: F64(placed.start),
-      y: lanes.top_of(bench, placed.core, is_cramped),
+      y: geometry.top_of(bench, placed.core, is_cramped),
     }),
     bridge_length: F64(bridge_length),
   }

@@ -1,8 +1,8 @@
 // The years along the top of the bench, and the flag over the sled.
 import browser
-import ../lanes { ruler_height }
 import ../rules/flag { Flag }
 import ../words
+import ../workbench/geometry { ruler_height }
 import ./colors
 import ./pen { Box, Pen, label, line, trace_rounded }
 

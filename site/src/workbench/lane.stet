@@ -1,13 +1,13 @@
 // One core's controls, which lie over its picture: a handle to slide it by, and its gaps.
 import browser
-import page
-import ./game
-import ./lanes { Pin }
-import ./rules/bench { Bench }
-import ./rules/bridge { Comparison }
-import ./rules/links
-import ./rules/rafts
-import ./words
+import ../game
+import ../rules/bench { Bench }
+import ../rules/bridge { Comparison }
+import ../rules/links
+import ../rules/rafts
+import ../words
+import ./geometry { Pin }
+import ./scrolling
 
 // Where a drag began, and the cores that it took along then.
 data Grip { pointer: Int, x: F64, column: Int, column_width: F64, carried: List<Int> }
@@ -21,8 +21,8 @@ pub view Lane(bench: Bench, core: Int, is_cramped: Bool) {
     aria-label="{words.core_name(core)}, {words.place(bench.spots[core])}"
     class.cramped={is_cramped}
     class.selected={core == game.selected}
-    style.top="{lanes.top_of(bench, core, is_cramped)}px"
-    style.height="{lanes.tube_height}px"
+    style.top="{geometry.top_of(bench, core, is_cramped)}px"
+    style.height="{geometry.tube_height}px"
   >
     <Caption bench={bench} core={core} is_above={is_cramped}/>
     <Handle bench={bench} core={core}/>
@@ -69,37 +69,6 @@ view Caption(bench: Bench, core: Int, is_above: Bool) {
 
 fn is_good(score: [Comparison]) -> Bool { score.any(it => it.is_match) }
 fn is_bad(score: [Comparison]) -> Bool { score.any(it => not it.is_match) }
-
-// Keeps a core in sight on a bench that's wider than its window. It only scrolls sideways, since
-// the player may have scrolled up from the core to watch the chart.
-action scroll_after(core: Int) {
-  restart if running
-
-  await next_draw()
-  handle = page.rect("#core-{core}") else return
-  frame = page.rect(".bench-scroller") else return
-  past_left = min(0.0, handle.x - frame.x).floor()
-  past_right = max(0.0, handle.x + handle.width - frame.x - frame.width).ceil()
-  document.element(".bench-scroller").scroll_by(left: past_left + past_right)
-}
-
-// Keeps the bench where it is in the window, if the words above it gain or lose a line.
-action hold_bench_still() {
-  skip if running
-
-  before = page.rect(".bench") else return
-  await next_draw()
-  after = page.rect(".bench") else return
-  window.scroll_by(top: after.y - before.y)
-}
-
-// Takes back a move, and has the keys and the bench's window follow the core that's then selected.
-pub fn undo_and_follow() {
-  if not game.can_undo { return }
-  game.undo()
-  if page.rect(".handle:focus") is not none { Window.focus("core-{game.selected}") }
-  scroll_after(game.selected)
-}
 
 view Handle(bench: Bench, core: Int) {
   var grip: Grip? = none
@@ -157,7 +126,7 @@ view Handle(bench: Bench, core: Int) {
     }
 
     event.prevent_default()
-    scroll_after(core)
+    scrolling.keep_in_sight(core)
   }
 
   <div
@@ -194,7 +163,7 @@ fn home_of(bench: Bench, piece: Int) -> Int {
   core = bench.pieces[piece].core
   (upper, lower) = (bench.pieces[piece - 1].end(), bench.pieces[piece].start)
   side = if game.bridge.loose_part(bench, piece) == :upper { lower } else { upper }
-  reach = lanes.pair_width / 2
+  reach = geometry.pair_width / 2
   min(max(side, bench.start_of(core) + reach), bench.end_of(core) - reach).clamp(upper, lower)
 }
 
@@ -211,7 +180,7 @@ view Gaps(bench: Bench, core: Int) {
   }
 
   live first_piece = bench.top_piece(core) + 1
-  live columns = lanes.place_buttons(
+  live columns = geometry.place_buttons(
     List.filled_by(
       bench.bottom_piece(core) - bench.top_piece(core),
       gap => home_of(bench, @first_piece + gap),
@@ -224,7 +193,7 @@ view Gaps(bench: Bench, core: Int) {
     pressed = Pin { gap, column: @columns[gap] }
     if @pin != pressed { @layouts = Set.of([layout_of(game.bench, core)]) }
     @last_pressed = pressed
-    hold_bench_still()
+    scrolling.hold_bench_still()
     game.change_gap(@first_piece + gap, years)
     @layouts.add(layout_of(game.bench, core))
   }

@@ -1,5 +1,5 @@
 // Where things go on the bench, in CSS pixels. The canvas and the controls above it both use this.
-import ./rules/bench { Bench }
+import ../rules/bench { Bench }
 
 pub const ruler_height = 26.0
 pub const chart_height = 84.0
