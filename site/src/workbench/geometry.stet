@@ -25,6 +25,9 @@ pub fn is_cramped(bench: Bench, frame_width: F64) -> Bool {
   frame_width < F64(max(narrowest_frame, bench.columns * narrowest_column))
 }
 
+// The share of the bench's width that some columns take.
+pub fn percent(bench: Bench, columns: Int) -> F64 { 100.0 * F64(columns) / F64(bench.columns) }
+
 // Each core has a lane, and deeper ones are lower down, so that a bridge looks like a staircase.
 pub fn order(bench: Bench) -> List<Int> {
   List.filled_by(bench.spots.size, core => core).sorted_by(core => bench.spots[core].top)

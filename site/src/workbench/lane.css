@@ -1,42 +1,7 @@
 .lane { position: absolute; left: 0; right: 0; display: flex; align-items: center; transition: top 0.25s; }
 
-.handle {
-  position: absolute;
-  top: -5px;
-  bottom: -3px;
-  cursor: grab;
-  touch-action: none;
-  border-radius: 7px;
-}
 /* The focus shouldn't land under the ruler and the chart. */
-.handle, .gap button { scroll-margin: 165px 0 25px; }
-.handle:active { cursor: grabbing; }
-.handle[aria-readonly="true"] { cursor: pointer; touch-action: auto; }
-.handle:focus-visible { outline: 2px solid #fff8; outline-offset: 2px; }
-
-.indent { flex: none; }
-.caption {
-  display: grid;
-  margin: 0;
-  padding: 0 10px;
-  color: var(--faint);
-  font-size: 12px;
-  line-height: 15px;
-  user-select: none;
-}
-.caption.before { text-align: right; }
-.indent, .caption { transition: width 0.15s ease-out; }
-
-/* Above its core, a caption stays in the frame however the bench is scrolled. */
-.cramped .indent { flex-shrink: 1; }
-.cramped .caption { position: sticky; left: 0; right: 0; flex: none; padding: 0 2px; translate: 0 -38px; }
-
-.selected .caption b { color: #fff; }
-.line { display: flex; flex-wrap: wrap; gap: 0 10px; }
-.before .line { justify-content: end; }
-.raft, .loose-score { color: var(--link); }
-.score.good { color: var(--bridge); }
-.line .bad { color: var(--clash); }
+.lane :global(.handle), .lane :global(.gap button) { scroll-margin: 165px 0 25px; }
 
 .gap {
   position: absolute;

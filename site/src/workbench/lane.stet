@@ -6,20 +6,16 @@ import ../rules/bridge { Comparison }
 import ../rules/links
 import ../rules/rafts
 import ../words
-import ./geometry { Pin }
+import ./caption { Caption }
+import ./geometry { Pin, percent }
+import ./handle { Handle }
 import ./scrolling
-
-// Where a drag began, and the cores that it took along then.
-data Grip { pointer: Int, x: F64, column: Int, column_width: F64, carried: List<Int> }
-
-fn percent(bench: Bench, columns: Int) -> F64 { 100.0 * F64(columns) / F64(bench.columns) }
 
 pub view Lane(bench: Bench, core: Int, is_cramped: Bool) {
   <div
     class="lane"
     role="group"
     aria-label="{words.core_name(core)}, {words.place(bench.spots[core])}"
-    class.cramped={is_cramped}
     class.selected={core == game.selected}
     style.top="{geometry.top_of(bench, core, is_cramped)}px"
     style.height="{geometry.tube_height}px"
@@ -28,128 +24,6 @@ pub view Lane(bench: Bench, core: Int, is_cramped: Bool) {
     <Handle bench={bench} core={core}/>
     <Gaps bench={bench} core={core}/>
   </div>
-}
-
-// A core's name and scores, on the side of it that has more room, or else above it.
-view Caption(bench: Bench, core: Int, is_above: Bool) {
-  live start = bench.start_of(core)
-  live end = bench.end_of(core)
-  live is_before = not is_above and @start > bench.columns - @end
-  live indent = if @is_before { 0 } else if is_above { @start } else { @end }
-  live score = game.bridge.compare(bench, core)
-  live loose_score = links.compare_loose(bench, game.bridge, core, game.selected)
-  live raft_size = 1 + rafts.raftmates(bench, game.bridge, core).size
-
-  <span class="indent" style.width="{percent(bench, @indent)}%"></span>
-  <p
-    class="caption"
-    class.before={@is_before}
-    style.width={if @is_before { "{percent(bench, @start)}%" } else { "auto" }}
-  >
-    <span class="line">
-      <span><b>{words.core_name(core)}</b>" {words.place(bench.spots[core])}"</span>
-      if @raft_size > 1 { <span class="raft">"raft of {@raft_size}"</span> }
-    </span>
-    <span class="line">
-      <span class="score" class.good={is_good(@score)} class.bad={is_bad(@score)}>
-        if @score.is_empty() and bench.is_pinned(core) {
-          "fixed at the surface"
-        } else {
-          {words.score(@score)}
-        }
-      </span>
-      if not @loose_score.is_empty() {
-        <span class="loose-score" class.bad={is_bad(@loose_score)}>
-          {words.loose_score(@loose_score, game.selected)}
-        </span>
-      }
-    </span>
-  </p>
-}
-
-fn is_good(score: [Comparison]) -> Bool { score.any(it => it.is_match) }
-fn is_bad(score: [Comparison]) -> Bool { score.any(it => not it.is_match) }
-
-view Handle(bench: Bench, core: Int) {
-  var grip: Grip? = none
-  live start = bench.start_of(core)
-  live length = bench.end_of(core) - @start
-
-  // A drag belongs to the pointer that began it, and any other on this core does nothing.
-  fn is_holder(event: PointerEvent) -> Bool { @grip?.pointer == event.id }
-
-  fn take_hold(event: PointerEvent) {
-    if event.button != 0 or (@grip is not none and not is_holder(event)) { return }
-    game.take_hold(core)
-    @grip = Grip {
-      pointer: event.id,
-      x: event.client_x,
-      column: @start,
-      column_width: event.width / F64(@length),
-      carried: game.carried_by(core),
-    }
-  }
-
-  fn follow(event: PointerEvent) {
-    held = @grip else return
-    if not is_holder(event) { return }
-    columns = ((event.client_x - held.x) / held.column_width).round()
-    by = columns.to_int_clamped(-bench.columns, bench.columns)
-    game.slide(core, held.column + by, held.carried)
-  }
-
-  fn let_go() {
-    @grip = none
-    game.let_go(core)
-  }
-
-  fn put_back() {
-    held = @grip else return
-    game.slide(core, held.column, held.carried)
-    let_go()
-  }
-
-  fn press(event: KeyEvent) {
-    if event.alt or event.ctrl or event.meta { return }
-    step = if event.shift { 5 } else { 1 }
-    column = game.current.bench.start_of(core)
-
-    // A key that's pressed during a drag moves that drag's cores, so Escape can still undo it all.
-    carried = @grip?.carried else game.carried_by(core)
-    match event.key {
-      "ArrowLeft" => game.slide(core, column - step, carried)
-      "ArrowRight" => game.slide(core, column + step, carried)
-      "Home" => game.slide(core, 0, carried)
-      "End" => game.slide(core, bench.columns, carried)
-      "Escape" => put_back()
-      else => return
-    }
-
-    event.prevent_default()
-    scrolling.keep_in_sight(core)
-  }
-
-  <div
-    id="core-{core}"
-    class="handle"
-    role="slider"
-    tabindex="0"
-    aria-label={words.core_name(core)}
-    aria-valuemin="0"
-    aria-valuemax={bench.columns - @length}
-    aria-valuenow={@start}
-    aria-valuetext={words.years(bench, core, game.current.this_year)}
-    aria-readonly={bench.is_pinned(core) or game.current.is_over()}
-    style.left="{percent(bench, @start)}%"
-    style.width="{percent(bench, @length)}%"
-    on.focus={game.select(core)}
-    on.pointerdown={take_hold(event)}
-    on.pointermove={follow(event)}
-    on.pointerup={if is_holder(event) { let_go() }}
-    on.lostpointercapture={if is_holder(event) { let_go() }}
-    on.pointercancel={if is_holder(event) { put_back() }}
-    on.keydown={press(event)}
-  ></div>
 }
 
 // Where a core's pieces start.
