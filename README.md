@@ -109,7 +109,7 @@ These limits stay too:
 ## The rules that it keeps
 
 **Proved,** for every valley and every way of playing. The proofs cover the rules in site/src/rules/
-and geometry.stet, and don't rule out a crash or a hang. That the page turns a press or a drag into the
+and button_places.stet, and don't rule out a crash or a hang. That the page turns a press or a drag into the
 right move, heeds the switch, and shows the result, is only tested.
 
 - *The ice.* Every layer belongs to exactly one year, and has that year's snowfall and ash. Deeper
@@ -140,7 +140,7 @@ right move, heeds the switch, and shows the result, is only tested.
   layout is only tested. (`rafts.stet`)
 - *A core's pairs of − and +* are placed at least four years apart and two from the bench's ends, and
   a pinned pair stays at its year. That a press pins its pair, and that four years is room enough, is
-  only tested. (`geometry.stet`)
+  only tested. (`button_places.stet`)
 - *Undo* neither spends nor gives back a core or the try. Any earlier layout can be put back exactly,
   gaps and all, without moving the cores drilled since. That Undo does put back the layout from
   before the last move is only tested. (`moves.stet`)

@@ -46,56 +46,3 @@ pub fn height(bench: Bench, cramped: Bool) -> F64 {
 fn bottom_of_lanes(count: Int, cramped: Bool) -> F64 {
   first_lane + F64(count) * (lane_height + if cramped { caption_height } else { 0.0 })
 }
-
-// A gap's − and + are this many of the narrowest columns wide. Their size is in lane.css.
-pub const pair_width = 4
-
-// One of a core's gaps, counted from its top, whose buttons have to stay at this column.
-pub data Pin { gap: Int, column: Int }
-
-// The first and last columns at which a gap's buttons leave room for the core's other pairs.
-fn leftmost(gap: Int) -> Int { pair_width / 2 + pair_width * gap }
-fn rightmost(gap: Int, gaps: Int, columns: Int) -> Int { columns - leftmost(gaps - 1 - gap) }
-
-// The column for the middle of each gap's buttons, as near to the wanted one as there's room.
-pub fn place_buttons(wanted: [Int], pin: Pin?, columns: Int) -> List<Int> {
-  require pair_width * wanted.size <= columns
-  require if pin is some(Pin { gap, column }) {
-    0 <= gap < wanted.size and leftmost(gap) <= column <= rightmost(gap, wanted.size, columns)
-  }
-
-  // The pinned ones stay, none covers another, and none hangs off the bench.
-  claim result.size == wanted.size
-  claim if pin is some(Pin { gap, column }) { result[gap] == column }
-  claim every gap in 1..result.size { result[gap] - result[gap - 1] >= pair_width }
-  claim every column in result { pair_width / 2 <= column <= columns - pair_width / 2 }
-
-  // So any of them can be pinned next.
-  claim every gap, column in result {
-    leftmost(gap) <= column <= rightmost(gap, wanted.size, columns)
-  }
-
-  var placed = List<Int>()
-  for gap, column in wanted {
-    // The pairs so far have left room for the rest, up to the pinned one.
-    invariant if pin is some(pinned) and 0 < gap <= pinned.gap {
-      placed[gap - 1] + pair_width * (pinned.gap - gap + 1) <= pinned.column
-    }
-
-    var low = if placed.last() is some(last) { last + pair_width } else { leftmost(0) }
-    var high = rightmost(gap, wanted.size, columns)
-    if pin is some(pinned) and gap <= pinned.gap {
-      high = pinned.column - pair_width * (pinned.gap - gap)
-      if gap == pinned.gap { low = high }
-    }
-
-    placed.push(column.clamp(low, high))
-  }
-
-  placed
-}
-
-expect place_buttons([5, 9, 20], none, 34) == [5, 9, 20]
-expect place_buttons([1, 5, 33], none, 34) == [2, 6, 32]
-expect place_buttons([5, 9, 13, 20], Pin { gap: 1, column: 12 }, 34) == [5, 12, 16, 20]
-expect place_buttons([5, 9, 13, 20], Pin { gap: 2, column: 11 }, 34) == [3, 7, 11, 20]

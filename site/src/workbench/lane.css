@@ -2,42 +2,3 @@
 
 /* The focus shouldn't land under the ruler and the chart. */
 .lane :global(.handle), .lane :global(.gap button) { scroll-margin: 165px 0 25px; }
-
-.gap {
-  position: absolute;
-  top: 100%;
-  z-index: 1;
-  display: flex;
-  align-items: center;
-  translate: -50% 1px;
-  border: 1px solid #ffc85755;
-  border-radius: 9px;
-  background: var(--night);
-  color: var(--crust);
-  font-size: 12px;
-  line-height: 16px;
-  user-select: none;
-}
-/* The margin round a neighbor's button mustn't take the next press. */
-.gap.pinned { z-index: 2; }
-.selected .gap, .gap:hover { border-color: var(--crust); }
-
-.lost { padding: 0 8px; white-space: nowrap; }
-
-.gap button {
-  position: relative;
-  width: 22px;
-  min-width: 0;
-  height: 16px;
-  min-height: 0;
-  padding: 0;
-  border: 0;
-  border-radius: 8px;
-  color: inherit;
-  font: 600 15px/16px var(--font-sans);
-  text-align: center;
-  touch-action: manipulation;
-}
-.gap button::after { content: ""; position: absolute; inset: -7px -3px; }
-.gap button:hover { background: #ffc85733; }
-.gap button[aria-disabled="true"] { opacity: 0.35; background: none; cursor: default; }
