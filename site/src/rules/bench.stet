@@ -140,7 +140,7 @@ pub fn Bench.bottom_piece(self, core: Int) -> Int {
 pub fn Bench.start_of(self, core: Int) -> Int { @pieces[@top_piece(core)].start }
 pub fn Bench.end_of(self, core: Int) -> Int { @pieces[@bottom_piece(core)].end() }
 
-pub fn Bench.is_pinned(self, core: Int) -> Bool {
+pub fn Bench.is_from_surface(self, core: Int) -> Bool {
   @pieces[@top_piece(core)].piece.is_from_surface()
 }
 

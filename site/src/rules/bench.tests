@@ -34,7 +34,7 @@ test "either part of a core can make way for a gap" {
   expect bench.with_gap_changed(4, 1, :upper) == some([0, 2, 5, 7, 9])
 }
 
-test "a part that's pinned or at the bench's end can't make way" {
+test "a part that's from the surface or at the bench's end can't make way" {
   expect two_cores(6).with_gap_changed(1, 1, :upper) is none
   expect two_cores(0).with_gap_changed(3, 1, :upper) is none
   expect two_cores(15).with_gap_changed(3, 1, :lower) is none

@@ -6,7 +6,7 @@ test "an expedition opens with the surface at one end of the bench, and the sled
 ) {
   expedition = Expedition(level, number, 2026)
   bench = expedition.bench
-  expect bench.is_pinned(surface_core) and not bench.is_pinned(sled_core)
+  expect bench.is_from_surface(surface_core) and not bench.is_from_surface(sled_core)
   expect bench.end_of(sled_core) == level.years
   expect bench.sled_in(sled_core) != expedition.valley.sled_age
   expect bench.pieces.any(

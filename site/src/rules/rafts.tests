@@ -25,7 +25,7 @@ fn pressed(bench: Bench, piece: Int, years: Int, carries: Bool = true) -> List<I
   with_gap_changed(bench, Bridge.of(bench.pieces), piece, years, carries)
 }
 
-test "a part that's pinned or at the bench's end stays, and the other moves" {
+test "a part that's from the surface or at the bench's end stays, and the other moves" {
   benches = [6, 0, 15].map(column => bench_of([("5 8 |2 14", 0, 0), ("2 5 |8 |11 14", 40, column)]))
   expect pressed(benches[0], 1, 1) == some([0, 3, 6, 8, 9])
   expect pressed(benches[1], 3, 1) == some([0, 2, 0, 3, 4])

@@ -29,7 +29,7 @@ pub view Caption(bench: Bench, core: Int, is_above: Bool) {
     </span>
     <span class="line">
       <span class="score" class.good={is_good(@score)} class.bad={is_bad(@score)}>
-        if @score.is_empty() and bench.is_pinned(core) {
+        if @score.is_empty() and bench.is_from_surface(core) {
           "fixed at the surface"
         } else {
           {words.score(@score)}

@@ -78,7 +78,7 @@ pub view Handle(bench: Bench, core: Int) {
     aria-valuemax={bench.columns - @length}
     aria-valuenow={@start}
     aria-valuetext={words.years(bench, core, game.current.this_year)}
-    aria-readonly={bench.is_pinned(core) or game.current.is_over()}
+    aria-readonly={bench.is_from_surface(core) or game.current.is_over()}
     style.left="{percent(bench, @start)}%"
     style.width="{percent(bench, @length)}%"
     on.focus={game.select(core)}
