@@ -1,5 +1,5 @@
 import test_tabs { BrowserTab, css, role }
-import ./play { build_bridge, drill, handle, name_year, open_game, slide_to, years_of }
+import ./play { build_bridge, drill, handle, name_year, open_game, slide_to_column, years_of }
 
 with test_tabs
 
@@ -52,7 +52,7 @@ test "a bridge that the player left unfinished isn't credited when the cores mov
   set_time_limit(2m)
   tab = open_game()
   build_bridge(tab)
-  slide_to(tab, "Sled core", 20)
+  slide_to_column(tab, "Sled core", 20)
   name_year(tab, 1999)
   tab.click("Name 1999")
   expect outcome(tab)[0] == "1 of 3 stars"

@@ -75,7 +75,7 @@ test "no caption is cut off on a phone or in a small window, wherever a raft lie
   tab = open_game()
   tab.resize(each(390, 1024), 800)
   play.drill(tab, "West", 110)
-  play.slide_to(tab, "Core 1", 18)
+  play.slide_to_column(tab, "Core 1", 18)
   expect tab.texts(css(".loose-score")) == ["4 of 7 match Core 1"]
   for key in ["left", "shift+left", "shift+left", "Home", "End"] {
     tab.press(key)
@@ -107,7 +107,7 @@ test "the flag keeps its question mark over a raft, and loses it at the answer" 
   tab = open_game()
   tab.resize(390, 800)
   play.drill(tab, "West", 110)
-  play.slide_to(tab, "Core 1", 18)
+  play.slide_to_column(tab, "Core 1", 18)
   tab.scroll_by(css(".bench-scroller"), -1000.0, 0.0)
   wait(1s)
   expect tab.count(css(".raft")) == 2 and tab.texts(css(".sled-sign")) == ["Sled 1995? →"]

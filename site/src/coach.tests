@@ -1,5 +1,5 @@
 import test_tabs { BrowserTab, css, wait }
-import ./play { drill, open_game, slide_to }
+import ./play { drill, open_game, slide_to_column }
 
 with test_tabs
 
@@ -19,15 +19,15 @@ test "doing what the hints say builds the bridge" {
   expect says(tab, "The bridge reaches back to 2016.", "Drill West from about 6.5 m")
   drill(tab, "West", 65)
   expect says(tab, "The bridge reaches back to 2016.", "Core 2 fits somewhere.")
-  slide_to(tab, "Core 2", 8)
+  slide_to_column(tab, "Core 2", 8)
   expect says(tab, "The bridge reaches back to 2008.", "Drill West from about 12 m")
   drill(tab, "West", 120)
 
   // Core 3 happens to land in a raft with the sled core, which is left for a hint of its own.
   tab.click(play.raft_switch)
-  slide_to(tab, "Core 3", 16)
+  slide_to_column(tab, "Core 3", 16)
   expect says(tab, "The bridge reaches back to 2006.", "Sled core fits somewhere.")
-  slide_to(tab, "Sled core", 18)
+  slide_to_column(tab, "Sled core", 18)
   expect says(tab, "The bridge reaches the sled.", "Read its year")
 }
 
@@ -38,8 +38,7 @@ fn with_wide_sled_core_at(column: Int) -> BrowserTab {
     + `{"side":"west","top":65},{"side":"west","top":115},{"side":"east","top":100},`
     + `{"side":"east","top":145}],"starts":`
     + "[0,6,{column},{column + 8},0,9,15,19,15,19,27]\}"
-  tab.store(:local, "expedition", saved, is_heard: false)
-  tab.reload()
+  play.load_save(tab, saved)
   tab
 }
 
@@ -50,7 +49,7 @@ test "a hint doesn't ask for a drag that a wide gap makes impossible" {
   expect says(tab, progress, "Sled core fits somewhere, but its gaps are too wide")
   tab.click("Narrow gap 1 of Sled core")
   expect says(tab, progress, "Sled core fits somewhere. Drag it")
-  slide_to(tab, "Sled core", 21)
+  slide_to_column(tab, "Sled core", 21)
 
   // Its upper piece is tied now, and the sled is below the crust.
   expect says(tab, progress, "It stops at a melt crust in East Glacier")
@@ -83,10 +82,10 @@ test "a hint doesn't ask for a core when there are none left" {
 
 // Moves the pieces to these columns, by way of the save.
 fn lay_out(tab: BrowserTab, starts: [Int]) {
-  saved = tab.stored(:local, "expedition") else panic("nothing has been saved")
+  saved = play.save_in(tab) else panic("nothing has been saved")
   columns = starts.map(start => "{start}").join(",")
-  tab.store(:local, "expedition", saved.cut_text(`"starts"`).0 + `"starts":[` + columns + "]\}")
-  wait(1s)
+  moved = saved.cut_text(`"starts"`).0 + `"starts":[` + columns + "]\}"
+  play.load_save(tab, moved, is_from_another_tab: true)
 }
 
 test "the lamp names two cores that would make a raft, and then suggests drilling" {
@@ -95,7 +94,7 @@ test "the lamp names two cores that would make a raft, and then suggests drillin
   expect tab.texts(css(".hint")) == [
     "Core 1 and Sled core share some years. Drag Core 1 until their stripes match, to make a raft.",
   ]
-  play.drag_to(tab, "Core 1", 2009)
+  play.drag_to_year(tab, "Core 1", 2009)
   expect tab.has_text(css(".hint"), "Drill East from the surface")
 }
 

@@ -1,5 +1,5 @@
 import test_tabs { BrowserTab, css, wait }
-import ./play { bridge_of, drill, handle, open_game, score_of, slide_to, years_of }
+import ./play { bridge_of, drill, handle, open_game, score_of, slide_to_column, years_of }
 
 with test_tabs
 
@@ -49,14 +49,14 @@ test "a new core is laid past the bridge, in order of depth, and ties where it m
   expect bridge_of(tab) == "5 years" and tab.is_visible("6 cores left · par 3")
   expect tab.count(css(".pips .full")) == 6
 
-  slide_to(tab, "Core 1", 1)
+  slide_to_column(tab, "Core 1", 1)
   expect bridge_of(tab) == "12 years" and score_of(tab, "Core 1") == "4 of 4 match"
   expect score_of(tab, "Surface core") == "5 of 9 match"
   tab.click("Widen gap 1 of Surface core")
   tab.click("Widen gap 1 of Surface core")
   expect score_of(tab, "Surface core") == "9 of 9 match"
 
-  slide_to(tab, "Core 1", 2)
+  slide_to_column(tab, "Core 1", 2)
   expect bridge_of(tab) == "5 years"
 }
 
@@ -64,7 +64,7 @@ test "a core is drawn in its hole, and turns green when it ties" {
   tab = open_game()
   drill(tab, "East", 10)
   expect color_at(tab, 321.0, 55.0) == (242, 249, 255)
-  slide_to(tab, "Core 1", 1)
+  slide_to_column(tab, "Core 1", 1)
   expect color_at(tab, 321.0, 55.0) == (94, 234, 180)
   expect color_at(tab, 321.0, 120.0) != (94, 234, 180)
 }

@@ -1,12 +1,12 @@
 import test_tabs { BrowserTab, css, open_blank_tab, wait }
-import ./play { bridge_of, open_game, set_out, slide_to, years_of }
+import ./play { bridge_of, open_game, set_out, slide_to_column, years_of }
 
 with test_tabs
 
 test "a reload keeps the cores, their places and their gaps" {
   tab = open_game()
   play.drill(tab, "East", 10)
-  slide_to(tab, "Core 1", 1)
+  slide_to_column(tab, "Core 1", 1)
   tab.click("Widen gap 1 of Surface core")
   tab.reload()
   expect bridge_of(tab) == "12 years" and years_of(tab, "Core 1") == "2026 to 2016"
@@ -33,7 +33,7 @@ test "two tabs share one expedition" {
   second = open_game()
   play.drill(first, "East", 10)
   wait(1s)
-  slide_to(second, "Core 1", 1)
+  slide_to_column(second, "Core 1", 1)
   wait(1s)
   expect bridge_of(first) == "12 years"
   set_out(second, "Deep ice", 9)
@@ -123,7 +123,7 @@ test "with nothing drilled, setting out again in the same valley is only a move 
   first = open_game()
   second = open_game()
   first.click(play.raft_switch)
-  play.drag_to(first, "Sled core", 2010)
+  play.drag_to_year(first, "Sled core", 2010)
   wait(1s)
   set_out(second, "First season", 1)
   wait(1s)
@@ -146,8 +146,7 @@ test "a damaged save gives a fresh start" {
   tab = open_game()
   illegal = `{"level":"expert","number":3,"this_year":2027,"drilled":[],"starts":[4],"answer":null}`
   for text in ["nonsense", illegal] {
-    tab.store(:local, "expedition", text, is_heard: false)
-    tab.reload()
+    play.load_save(tab, text)
     expect tab.is_visible("First season · Valley 1")
   }
 }

@@ -8,7 +8,10 @@
 //       20:14 21:5 22:8 23:12 24:3 25:6v 26:15 27:5 28:9* 29:3 30:11 31:5 32:9 33:11
 //
 // The surface core has West's ages 0 to 11, and the sled core has East's 18 to 29.
+import json
 import test_tabs { BrowserTab, TestColor, css, open_blank_tab, open_tab, wait }
+import ./rules/expedition { Expedition }
+import ./rules/logbook { Logbook }
 
 pub fn open_game() -> BrowserTab {
   tab = open_tab("/")
@@ -25,9 +28,25 @@ pub fn open_touch_screen(width: Int, height: Int) -> BrowserTab {
   tab
 }
 
+const save_key = "expedition"
+
+pub fn save_of(expedition: Expedition) -> Text { json.encode(Logbook.of(expedition)) }
+pub fn save_in(tab: BrowserTab) -> Text? { tab.stored(:local, save_key) }
+
+// The tab takes a save up by a reload, or else as another tab's move, which spares its switch.
+pub fn load_save(tab: BrowserTab, save: Str, is_from_another_tab: Bool = false) {
+  tab.store(:local, save_key, save, is_heard: is_from_another_tab)
+  if is_from_another_tab { wait(1s) } else { tab.reload() }
+}
+
 pub const raft_switch = "Move linked cores together"
 
 pub fn handle(core: Str) -> Text { css("[role=slider][aria-label='{core}']") }
+
+// What matches a CSS selector among a core's caption and controls.
+pub fn in_lane(core: Str, selector: Str) -> Text { css(".lane[aria-label^='{core},'] {selector}") }
+
+pub fn selected(tab: BrowserTab) -> Text { tab.texts(css(".selected .caption b")).join(", ") }
 
 // The years that a core lies under, such as "2027 to 2018".
 pub fn years_of(tab: BrowserTab, core: Str) -> Text {
@@ -35,15 +54,12 @@ pub fn years_of(tab: BrowserTab, core: Str) -> Text {
   text.cut(',').0
 }
 
-pub fn score_of(tab: BrowserTab, core: Str) -> Text {
-  tab.texts(css(".lane[aria-label^='{core},'] .score")).join("")
-}
+pub fn score_of(tab: BrowserTab, core: Str) -> Text { tab.texts(in_lane(core, ".score")).join("") }
 
-pub fn gap_of(tab: BrowserTab, core: Str) -> Text {
-  tab.texts(css(".lane[aria-label^='{core},'] output")).join(", ")
-}
+pub fn gap_of(tab: BrowserTab, core: Str) -> Text { tab.texts(in_lane(core, "output")).join(", ") }
 
-pub fn slide_to(tab: BrowserTab, core: Str, column: Int) {
+// Slides a core with the keys. Column 0 is this year.
+pub fn slide_to_column(tab: BrowserTab, core: Str, column: Int) {
   tab.press_in(handle(core), "Home")
   for _ in 0..column / 5 { tab.press("shift+right") }
   for _ in 0..column % 5 { tab.press("right") }
@@ -55,7 +71,7 @@ pub fn year_of(tab: BrowserTab, core: Str) -> Int {
 }
 
 // Takes hold of a core with the pointer, and pulls it to each of these years without letting go.
-pub fn pull(tab: BrowserTab, core: Str, years: [Int]) {
+pub fn pull_to_years(tab: BrowserTab, core: Str, years: [Int]) {
   tab.hover(handle(core))
   held = tab.bounding_box(handle(core))
   bench = tab.bounding_box(css(".bench"))
@@ -67,8 +83,8 @@ pub fn pull(tab: BrowserTab, core: Str, years: [Int]) {
   }
 }
 
-pub fn drag_to(tab: BrowserTab, core: Str, year: Int) {
-  pull(tab, core, [year])
+pub fn drag_to_year(tab: BrowserTab, core: Str, year: Int) {
+  pull_to_years(tab, core, [year])
   tab.pointer_up()
 }
 
@@ -101,17 +117,17 @@ pub fn build_bridge(tab: BrowserTab) {
   drill(tab, "East", 0)
   for _ in 0..2 { tab.click("Widen gap 1 of Surface core") }
   drill(tab, "West", 65)
-  slide_to(tab, "Core 2", 8)
+  slide_to_column(tab, "Core 2", 8)
   drill(tab, "West", 120)
-  slide_to(tab, "Core 3", 16)
-  slide_to(tab, "Sled core", 18)
+  slide_to_column(tab, "Core 3", 16)
+  slide_to_column(tab, "Sled core", 18)
 }
 
 // Core 1 has West's ages 14 to 21, a crust, and then 23 to 25. Its lane is above the sled core's.
 pub fn with_core_1_at(year: Int) -> BrowserTab {
   tab = open_game()
   drill(tab, "West", 110)
-  drag_to(tab, "Core 1", year)
+  drag_to_year(tab, "Core 1", year)
   tab
 }
 
@@ -122,7 +138,7 @@ pub fn rafts(tab: BrowserTab) -> List<Text> { tab.texts(css(".raft")) }
 
 // A core's score against the selected one.
 pub fn loose_score_of(tab: BrowserTab, core: Str) -> Text {
-  tab.texts(css(".lane[aria-label^='{core},'] .loose-score")).join("")
+  tab.texts(in_lane(core, ".loose-score")).join("")
 }
 
 // Core 1, Core 3 and the sled core are a raft, four years from where they belong.

@@ -51,7 +51,7 @@ test "four taps on + give 1, 2, 3 and 3, whether they're aimed or all on one spo
   is_aimed = each(true, false)
   tab = open_touch_screen(width, height)
   drill(tab, "West", 110)
-  play.slide_to(tab, "Core 1", column)
+  play.slide_to_column(tab, "Core 1", column)
   first = point_on(tab, plus)
   for gap in ["1", "2", "3", "3"] {
     press(tab, :finger, if is_aimed { point_on(tab, plus) } else { first })
@@ -68,7 +68,7 @@ test "a tap on − narrows a gap that two taps on + have opened" {
   tab = open_touch_screen(width, height)
   drill(tab, "East", 0)
   drill(tab, "West", 15)
-  play.slide_to(tab, "Core 2", 3)
+  play.slide_to_column(tab, "Core 2", 3)
   for (verb, gap) in [("Widen", "1"), ("Widen", "2"), ("Narrow", "1")] {
     press(tab, :finger, point_on(tab, "{verb} gap 1 of Core 2"))
     expect gap_of(tab, "Core 2") == gap
@@ -160,8 +160,7 @@ test "at any gap, presses on one spot each do what its button said, and leave th
   for first in [-1, 1, -1, 1] {
     (start, piece) = awkward_gap(first, edit rng)
     var game = start
-    tab.store(:local, "expedition", json.encode(Logbook.of(game)), is_heard: false)
-    tab.reload()
+    play.load_save(tab, play.save_of(game))
     core = game.bench.pieces[piece].core
     name = "gap {piece - game.bench.top_piece(core)} of {words.core_name(core)}"
     for years in [first, -first] {
@@ -174,7 +173,7 @@ test "at any gap, presses on one spot each do what its button said, and leave th
         wait([0ms, 1s][rng.below(2)])
         game = pressed(game, piece, years)
         expect tab.texts(css("[aria-label='Years in {name}']")) == ["{expected}"]
-        expect tab.stored(:local, "expedition") == json.encode(Logbook.of(game))
+        expect play.save_in(tab) == play.save_of(game)
         expect are_buttons_in_reach(tab)
       }
     }
@@ -194,7 +193,7 @@ test "a press does what its button said as it began, whatever moves before it en
       tab.press_in(handle("Core 1"), key)
       lift(tab, pointer)
       expect gap_of(tab, "Core 1") == gap
-      play.slide_to(tab, "Core 1", 5)
+      play.slide_to_column(tab, "Core 1", 5)
     }
   }
 }
@@ -222,7 +221,7 @@ test "a press that slides away is called off, and one that began disabled does n
 test "a press of a disabled button still selects its core" {
   tab = open_game()
   press(tab, each(Pointer.mouse, Pointer.finger), point_on(tab, "Narrow gap 1 of Surface core"))
-  expect tab.texts(css(".selected .caption b")) == ["Surface core"]
+  expect play.selected(tab) == "Surface core"
   expect gap_of(tab, "Surface core") == "0" and tab.is_disabled("Undo")
 }
 
@@ -236,7 +235,7 @@ test "the right mouse button doesn't press +, and Ctrl+Left doesn't slide a core
 
 // How far the middle of Core 1's buttons is from the line after a year on the ruler.
 fn buttons_from_line_after(tab: BrowserTab, year: Int) -> F64 {
-  buttons = tab.bounding_box(css(".lane[aria-label^='Core 1,'] .gap"))
+  buttons = tab.bounding_box(play.in_lane("Core 1", ".gap"))
   line = tab.bounding_box(css(".bench")).x + play.bench_x(tab, F64(2027 - year + 1))
   (buttons.x + buttons.width / 2.0 - line).abs()
 }
@@ -267,7 +266,7 @@ test "the buttons stay through Undo of their own presses, and rejoin the crust w
 
   // The core's upper piece has five stripes.
   tab.press_in(handle("Core 1"), "Home")
-  gap = tab.bounding_box(css(".lane[aria-label^='Core 1,'] .gap"))
+  gap = tab.bounding_box(play.in_lane("Core 1", ".gap"))
   crust = tab.bounding_box(css(".bench")).x + play.bench_x(tab, 5.0)
   expect (gap.x + gap.width / 2.0 - crust).abs() < 1.0
 }

@@ -1,8 +1,8 @@
 // Links and rafts on the page. The first valley's layers are in play.tests.
 import test_tabs { BrowserTab, TestColor, css }
 import ./play {
-  bench_color, drag_to, drill, handle, loose_score_of, open_game, pair, pull, raft_switch, rafts,
-  score_of, with_core_1_at, with_raft_of_three, year_of,
+  bench_color, drag_to_year, drill, handle, loose_score_of, open_game, pair, pull_to_years,
+  raft_switch, rafts, score_of, with_core_1_at, with_raft_of_three, year_of,
 }
 
 with test_tabs
@@ -18,7 +18,7 @@ const link_blue = TestColor { r: 77, g: 166, b: 255, a: 255 }
 test "linked pieces have their own outline, which the legend names" {
   tab = with_core_1_at(2010)
   expect not is_outlined(tab, 1, 19.0) and not is_outlined(tab, 2, 31.0)
-  drag_to(tab, "Core 1", 2009)
+  drag_to_year(tab, "Core 1", 2009)
   expect is_outlined(tab, 1, 19.0) and is_outlined(tab, 2, 31.0)
 
   // Neither Core 1's lower piece nor the green one is linked.
@@ -32,9 +32,9 @@ test "each core that's loose beside the selected one is scored against it" {
   expect year_of(tab, "Core 1") == 2022
   expect tab.texts(css(".loose-score")) == ["0 of 5 match Core 1"]
   expect loose_score_of(tab, "Surface core") == "0 of 5 match Core 1"
-  drag_to(tab, "Core 1", 2010)
+  drag_to_year(tab, "Core 1", 2010)
   expect loose_score_of(tab, "Sled core") == "0 of 6 match Core 1"
-  drag_to(tab, "Core 1", 2009)
+  drag_to_year(tab, "Core 1", 2009)
   expect tab.texts(css(".loose-score")) == ["4 of 7 match Core 1"]
   expect score_of(tab, "Core 1") == "off the bridge"
   expect score_of(tab, "Sled core") == "off the bridge"
@@ -62,7 +62,7 @@ test "the stripes in that score get ticks and crosses, and their snowfall is cha
 test "two linked cores are a raft, which dates nothing and outlasts a reload" {
   tab = with_core_1_at(2010)
   expect rafts(tab).is_empty()
-  drag_to(tab, "Core 1", 2009)
+  drag_to_year(tab, "Core 1", 2009)
   expect rafts(tab) == ["raft of 2", "raft of 2"] and play.bridge_of(tab) == "5 years"
   tab.reload()
   expect rafts(tab) == ["raft of 2", "raft of 2"] and pair(tab) == (2009, 2005)
@@ -78,7 +78,7 @@ test "a raft slides as one, until the switch is turned off" {
   tab.press("Home")
   expect pair(tab) == (2027, 2023)
 
-  pull(tab, "Sled core", [2016])
+  pull_to_years(tab, "Sled core", [2016])
   expect pair(tab) == (2020, 2016)
   tab.press("escape")
   tab.pointer_up()
@@ -91,7 +91,7 @@ test "a raft slides as one, until the switch is turned off" {
 
 test "a drag doesn't pick up a core that it passes, even with the keys" {
   tab = with_core_1_at(2012)
-  pull(tab, "Core 1", [2009, 2011, 2009])
+  pull_to_years(tab, "Core 1", [2009, 2011, 2009])
   expect pair(tab) == (2009, 2005) and rafts(tab).size == 2
   tab.press("left")
   expect pair(tab) == (2010, 2005)
@@ -104,7 +104,7 @@ test "a drag that passes its links a year at a time leaves the other core where 
   tab = with_core_1_at(2007)
   always(
     () => year_of(tab, "Sled core") == 2005,
-    () => pull(tab, "Core 1", [2008, 2009, 2010, 2011, 2012, 2013]),
+    () => pull_to_years(tab, "Core 1", [2008, 2009, 2010, 2011, 2012, 2013]),
   )
 
   tab.pointer_up()
@@ -114,7 +114,7 @@ test "a drag that passes its links a year at a time leaves the other core where 
 test "a raft that's brought to the bridge turns green together, and earns three stars" {
   set_time_limit(2m)
   tab = with_raft_of_three()
-  drag_to(tab, "Sled core", 2009)
+  drag_to_year(tab, "Sled core", 2009)
   expect pair(tab) == (2013, 2009) and year_of(tab, "Core 3") == 2020 and rafts(tab).is_empty()
   expect tab.texts(css(".coach h2")) == ["The bridge reaches the sled."]
   play.name_year(tab, 1999)
@@ -124,13 +124,13 @@ test "a raft that's brought to the bridge turns green together, and earns three 
 test "a drag keeps its raft past the place where it turns green, but a green core slides alone" {
   set_time_limit(2m)
   tab = with_raft_of_three()
-  pull(tab, "Sled core", [2009, 2010, 2009])
+  pull_to_years(tab, "Sled core", [2009, 2010, 2009])
   expect pair(tab) == (2013, 2009)
   tab.press("escape")
   tab.pointer_up()
   expect pair(tab) == (2009, 2005) and year_of(tab, "Core 3") == 2016
-  drag_to(tab, "Sled core", 2009)
-  drag_to(tab, "Core 1", 2014)
+  drag_to_year(tab, "Sled core", 2009)
+  drag_to_year(tab, "Core 1", 2014)
   expect pair(tab) == (2014, 2009) and year_of(tab, "Core 3") == 2020
 }
 
@@ -177,8 +177,7 @@ test "+ is disabled when the lower part is at the bench's end and the upper part
   // This save is from before there were rafts. Everything is tied but the sled core's lower piece.
   saved = `{"level":"novice","number":9,"this_year":2027,"drilled":[{"side":"east","top":25},`
     + `{"side":"west","top":65},{"side":"west","top":110}],"starts":[0,8,21,25,3,9,15]}`
-  tab.store(:local, "expedition", saved, is_heard: false)
-  tab.reload()
+  play.load_save(tab, saved)
   plus = "Widen gap 1 of Sled core"
   for _ in 0..2 {
     expect tab.attribute(plus, "aria-disabled") == "false"

@@ -118,7 +118,7 @@ test "however a dialog is opened, Enter pressed first thing in it never loses wo
   play.set_out(tab, if opening == :click { "First season" } else { "Deep ice" }, 77)
   drill(tab, "West", 110)
   tab.type("The sled's year", "2000")
-  saved = tab.stored(:local, "expedition")
+  saved = play.save_in(tab)
   if opening != :click { tab.focus(opener) }
   match opening {
     :click => tab.click(opener)
@@ -130,7 +130,7 @@ test "however a dialog is opened, Enter pressed first thing in it never loses wo
   expect tab.count(css("dialog[open]")) == 1
   wait(if opening == :click { 5s } else { 0s })
   if opening == :held_enter { tab.key_repeat("enter") } else { tab.press("enter") }
-  expect tab.stored(:local, "expedition") == saved
+  expect play.save_in(tab) == saved
 }
 
 test "nor does it when the warning comes later, because another tab has drilled" {

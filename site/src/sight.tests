@@ -14,7 +14,7 @@ fn bottom_of(box: BoundingBox) -> F64 { box.y + box.height }
 
 // The boxes of a core and of its − and +.
 fn parts_of(tab: BrowserTab, core: Str) -> List<BoundingBox> {
-  tab.bounding_boxes(css(".lane[aria-label^='{core},'] :is(.handle, .gap button)"))
+  tab.bounding_boxes(play.in_lane(core, ":is(.handle, .gap button)"))
 }
 
 // Brings the bench to the top of the window, and then scrolls it just far enough to show a core.
@@ -85,8 +85,7 @@ test "in any window from 360 by 320 up, any core can be brought under the chart 
   (width, height) = windows[each(0..windows.size)]
   game = with_longest_core()
   tab = open_touch_screen(width, height)
-  tab.store(:local, "expedition", json.encode(Logbook.of(game)), is_heard: false)
-  tab.reload()
+  play.load_save(tab, play.save_of(game))
   for core in List.filled_by(game.bench.spots.size, n => words.core_name(n)) {
     scroll_to(tab, core)
     expect is_seen_with_chart(tab, core, height)

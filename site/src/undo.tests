@@ -2,17 +2,16 @@
 import random
 import test_tabs { BrowserTab, css, wait }
 import ./play {
-  drag_to, gap_of, handle, open_game, pair, pull, raft_switch, rafts, with_core_1_at, year_of,
+  drag_to_year, gap_of, handle, open_game, pair, pull_to_years, raft_switch, rafts, selected,
+  with_core_1_at, year_of,
 }
 
 with test_tabs
 
-fn selected(tab: BrowserTab) -> Text { tab.texts(css(".selected .caption b")).join(", ") }
-
 test "a gap, a key and a drag are taken back in turn, and each selects its core" {
   tab = open_game()
   expect tab.is_disabled("Undo")
-  drag_to(tab, "Sled core", 2015)
+  drag_to_year(tab, "Sled core", 2015)
   tab.press("left")
   tab.click("Widen gap 1 of Surface core")
   expect gap_of(tab, "Surface core") == "1"
@@ -28,10 +27,10 @@ test "a gap, a key and a drag are taken back in turn, and each selects its core"
 test "what leaves everything where it was isn't a move" {
   tab = open_game()
   tab.press_in(handle("Sled core"), "right")
-  pull(tab, "Sled core", [2015])
+  pull_to_years(tab, "Sled core", [2015])
   tab.press("escape")
   tab.pointer_up()
-  pull(tab, "Sled core", [2015, 2005])
+  pull_to_years(tab, "Sled core", [2015, 2005])
   tab.pointer_up()
   tab.press_in("Narrow gap 1 of Surface core", "enter")
   expect tab.is_disabled("Undo")
@@ -63,7 +62,7 @@ test "carried cores go back with the switch off, and the switch, the lamp and th
 
 test "a drag is one move, however many years it passes" {
   tab = with_core_1_at(2007)
-  pull(tab, "Core 1", [2008, 2009, 2010, 2011, 2012, 2013])
+  pull_to_years(tab, "Core 1", [2008, 2009, 2010, 2011, 2012, 2013])
   expect tab.is_disabled("Undo")
   tab.pointer_up()
   tab.click("Undo")
@@ -73,7 +72,7 @@ test "a drag is one move, however many years it passes" {
 test "Undo mends a broken bridge, and costs no stars" {
   set_time_limit(2m)
   tab = play.with_raft_of_three()
-  drag_to(tab, "Sled core", 2009)
+  drag_to_year(tab, "Sled core", 2009)
   tab.press_in(handle("Core 1"), "End")
   expect pair(tab) == (2005, 2009)
   expect tab.texts(css(".coach h2")) == ["The bridge reaches back to 2010."]
@@ -86,7 +85,7 @@ test "Undo mends a broken bridge, and costs no stars" {
 
 test "a move from before a core was drilled is taken back, and the core stays spent" {
   tab = open_game()
-  drag_to(tab, "Sled core", 2015)
+  drag_to_year(tab, "Sled core", 2015)
   play.drill(tab, "West", 110)
   tab.click("Undo")
   expect pair(tab) == (2022, 2005) and selected(tab) == "Sled core"
@@ -95,8 +94,8 @@ test "a move from before a core was drilled is taken back, and the core stays sp
 
 test "the year's box keeps its Ctrl+Z, and a reload keeps what Undo left but not the moves" {
   tab = open_game()
-  drag_to(tab, "Sled core", 2015)
-  drag_to(tab, "Sled core", 2020)
+  drag_to_year(tab, "Sled core", 2015)
+  drag_to_year(tab, "Sled core", 2020)
   tab.press_in("The sled's year", "ctrl+z")
   expect year_of(tab, "Sled core") == 2020
   tab.click("Undo")
@@ -107,7 +106,7 @@ test "the year's box keeps its Ctrl+Z, and a reload keeps what Undo left but not
 
 test "a new expedition forgets the moves, even in the same valley" {
   tab = open_game()
-  drag_to(tab, "Sled core", 2015)
+  drag_to_year(tab, "Sled core", 2015)
   play.set_out(tab, "First season", 1)
   expect tab.is_disabled("Undo")
 }
@@ -116,10 +115,10 @@ test "a move in another tab makes this one forget, and its Undo shows in both" {
   set_time_limit(2m)
   first = open_game()
   second = open_game()
-  drag_to(first, "Sled core", 2015)
+  drag_to_year(first, "Sled core", 2015)
   wait(1s)
   expect first.is_enabled("Undo") and second.is_disabled("Undo")
-  drag_to(second, "Sled core", 2020)
+  drag_to_year(second, "Sled core", 2020)
   wait(1s)
   expect first.is_disabled("Undo")
   second.click("Undo")
@@ -133,7 +132,7 @@ test "so does a core that's drilled in another tab" {
   set_time_limit(2m)
   first = open_game()
   second = open_game()
-  drag_to(first, "Sled core", 2010)
+  drag_to_year(first, "Sled core", 2010)
   wait(1s)
   expect first.is_enabled("Undo")
   play.drill(second, "West", 110)
@@ -145,7 +144,7 @@ test "a move that another tab makes during a drag is never taken back here" {
   set_time_limit(2m)
   first = open_game()
   second = open_game()
-  pull(first, "Sled core", [2015])
+  pull_to_years(first, "Sled core", [2015])
   wait(1s)
   second.press_in("Widen gap 1 of Surface core", "enter")
   wait(1s)
@@ -266,7 +265,7 @@ test "however a mouse and two fingers take turns on a core, a drag is its first 
 
 test "a drag that's let go under a dialog still ends" {
   tab = open_game()
-  pull(tab, "Sled core", [2015])
+  pull_to_years(tab, "Sled core", [2015])
   tab.press_in("How to play", "enter")
   tab.hover("Got it")
   tab.pointer_up()
@@ -277,7 +276,7 @@ test "a drag that's let go under a dialog still ends" {
 
 test "so does one whose pointer is lost without being let go" {
   tab = open_game()
-  pull(tab, "Sled core", [2015])
+  pull_to_years(tab, "Sled core", [2015])
   tab.fire_event(handle("Sled core"), "lostpointercapture")
   tab.press("ctrl+z")
   expect year_of(tab, "Sled core") == 2005
@@ -340,8 +339,8 @@ test "nor does it after a press outside a question, which stays open" {
 
 test "Ctrl+Z does nothing during a drag, and an arrow key is part of it" {
   tab = open_game()
-  drag_to(tab, "Sled core", 2010)
-  pull(tab, "Sled core", [2015])
+  drag_to_year(tab, "Sled core", 2010)
+  pull_to_years(tab, "Sled core", [2015])
   tab.press("ctrl+z")
   tab.press("left")
   tab.pointer_up()
@@ -355,10 +354,10 @@ test "Undo is gone once the year is named" {
   tab.press_in(handle("Sled core"), "left")
   play.name_year(tab, 2000)
   tab.click("Name 2000")
-  saved = tab.stored(:local, "expedition")
+  saved = play.save_in(tab)
   tab.press_in(handle("Surface core"), "ctrl+z")
   expect not tab.is_visible("Undo") and selected(tab) == "Surface core"
-  expect tab.stored(:local, "expedition") == saved
+  expect play.save_in(tab) == saved
 }
 
 test "after Ctrl+Z on another core, the arrow keys slide the selected one" {

@@ -1,5 +1,7 @@
 import test_tabs { BrowserTab, TestColor, css }
-import ./play { bench_color, bench_x, handle, is_snow, open_game, score_of, slide_to, years_of }
+import ./play {
+  bench_color, bench_x, handle, is_snow, open_game, score_of, slide_to_column, years_of,
+}
 
 with test_tabs
 
@@ -53,7 +55,7 @@ test "the selected core's snowfalls are charted as a line" {
 test "the flag stands over the sled, and follows it" {
   tab = open_game()
   expect bench_color(tab, 32.5, 1.0) == flag_red
-  slide_to(tab, "Sled core", 5)
+  slide_to_column(tab, "Sled core", 5)
   expect bench_color(tab, 15.5, 1.0) == flag_red and bench_color(tab, 32.5, 1.0) != flag_red
 }
 
@@ -64,8 +66,7 @@ test "when another core brings the sled to the bridge, the flag stands over that
   saved = `{"level":"novice","number":1,"this_year":2027,"drilled":[{"side":"east","top":0},`
     + `{"side":"west","top":65},{"side":"west","top":120},{"side":"east","top":90},`
     + `{"side":"east","top":140}],"starts":[0,7,22,0,8,16,23,10,16,19]}`
-  tab.store(:local, "expedition", saved, is_heard: false)
-  tab.reload()
+  play.load_save(tab, saved)
   expect tab.texts(css(".coach h2")) == ["The bridge reaches the sled."]
   expect bench_color(tab, 28.5, 1.0) == flag_red and bench_color(tab, 32.5, 1.0) != flag_red
 }
@@ -73,7 +74,7 @@ test "when another core brings the sled to the bridge, the flag stands over that
 test "the keys slide a core, and its score follows" {
   tab = open_game()
   expect score_of(tab, "Sled core") == "off the bridge"
-  slide_to(tab, "Sled core", 0)
+  slide_to_column(tab, "Sled core", 0)
   expect score_of(tab, "Sled core") == "1 of 5 match"
   tab.press("left")
   expect years_of(tab, "Sled core") == "2027 to 2016"
@@ -116,7 +117,7 @@ test "sliding a core with the keys doesn't scroll the page down to it" {
 
 test "a match is lit green, and a clash red" {
   tab = open_game()
-  slide_to(tab, "Sled core", 0)
+  slide_to_column(tab, "Sled core", 0)
   matching = bench_color(tab, 0.5, 30.0)
   clashing = bench_color(tab, 1.5, 30.0)
   expect matching.g > matching.r + 50 and clashing.r > clashing.g + 50
@@ -213,7 +214,7 @@ test "a gap above a tied piece moves the top of the core, and keeps the tie" {
 
   // This core has ages 10 to 12, a crust, and then ages 16 to 22.
   play.drill(tab, "East", 90)
-  slide_to(tab, "Core 4", 13)
+  slide_to_column(tab, "Core 4", 13)
   expect years_of(tab, "Core 4") == "2014 to 2005"
   for _ in 0..3 { tab.click("Widen gap 1 of Core 4") }
   expect years_of(tab, "Core 4") == "2017 to 2005" and score_of(tab, "Core 4") == "10 of 10 match"
