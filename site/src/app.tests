@@ -1,4 +1,4 @@
-import test_tabs { BrowserTab, TestColor, css, role, wait }
+import test_tabs { BrowserTab, css, role, wait }
 import ./play { open_game }
 
 with test_tabs
@@ -59,7 +59,7 @@ test "the ruler and the chart stay in sight while the deepest of many cores is m
   expect head.y == 0.0 and head.height < core.y and core.y + core.height <= 768.0
 
   // It has the picture's first bar, which stands on y = 110.
-  expect tab.color_at(css("#head"), 7.0, 108.0) == TestColor { r: 44, g: 127, b: 117, a: 255 }
+  expect tab.color_at(css("#head"), 7.0, 108.0) == play.bar_green
 }
 
 // Whether every caption's words lie inside the part of the bench that's scrolled into sight.

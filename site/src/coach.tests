@@ -1,4 +1,4 @@
-import test_tabs { BrowserTab, css, wait }
+import test_tabs { BrowserTab, css }
 import ./play { drill, open_game, slide_to_column }
 
 with test_tabs

@@ -10,7 +10,9 @@
 // The surface core has West's ages 0 to 11, and the sled core has East's 18 to 29.
 import json
 import test_tabs { BrowserTab, TestColor, css, open_blank_tab, open_tab, wait }
+import ./pointers { Point, Pointer, move_to, put_down }
 import ./rules/expedition { Expedition }
+import ./rules/level { Level }
 import ./rules/logbook { Logbook }
 
 pub fn open_game() -> BrowserTab {
@@ -70,16 +72,15 @@ pub fn year_of(tab: BrowserTab, core: Str) -> Int {
   years_of(tab, core).cut(' ').0.to_int() else panic("{core} has no year")
 }
 
-// Takes hold of a core with the pointer, and pulls it to each of these years without letting go.
-pub fn pull_to_years(tab: BrowserTab, core: Str, years: [Int]) {
-  tab.hover(handle(core))
+// Takes hold of a core by its middle, and pulls it to each of these years without letting go.
+pub fn pull_to_years(tab: BrowserTab, core: Str, years: [Int], pointer: Pointer = :mouse) {
+  if pointer == :mouse { tab.hover(handle(core)) }
   held = tab.bounding_box(handle(core))
-  bench = tab.bounding_box(css(".bench"))
+  middle = Point { x: held.x + held.width / 2.0, y: held.y + held.height / 2.0 }
   from = year_of(tab, core)
-  tab.pointer_down()
+  put_down(tab, pointer, middle)
   for year in years {
-    x = held.x + held.width / 2.0 - bench.x + bench_x(tab, F64(from - year))
-    tab.point_at(css(".bench"), x, held.y + held.height / 2.0 - bench.y)
+    move_to(tab, pointer, Point { ..middle, x: middle.x + bench_x(tab, F64(from - year)) })
   }
 }
 
@@ -88,9 +89,23 @@ pub fn drag_to_year(tab: BrowserTab, core: Str, year: Int) {
   tab.pointer_up()
 }
 
-// The place on the bench's canvas of a point in a column, where 0.5 is the first column's middle.
+// How far across the bench a point in a column is, where 0.5 is the first column's middle.
 pub fn bench_x(tab: BrowserTab, column: F64) -> F64 {
-  tab.bounding_box(css("#bench")).width * column / 34.0
+  level = Level.all.first_where(level => tab.has_text(css(".valley-name"), level.title))
+    else panic("no level is named")
+  tab.bounding_box(css("#bench")).width * column / F64(level.years)
+}
+
+// How far down the bench the middle of a core's lane is.
+pub fn lane_y(tab: BrowserTab, core: Str) -> F64 {
+  lane = tab.bounding_box(in_lane(core, ""))
+  lane.y + lane.height / 2.0 - tab.bounding_box(css("#bench")).y
+}
+
+// Where a pointer has to be for a column of a core's lane, or for some pixels below that.
+pub fn point_in_lane(tab: BrowserTab, core: Str, column: F64, below: F64 = 0.0) -> Point {
+  bench = tab.bounding_box(css("#bench"))
+  Point { x: bench.x + bench_x(tab, column), y: bench.y + lane_y(tab, core) + below }
 }
 
 // The color that the bench has once it has come to rest.
@@ -98,6 +113,9 @@ pub fn bench_color(tab: BrowserTab, column: F64, y: F64) -> TestColor {
   wait(1500ms)
   tab.color_at(css("#bench"), bench_x(tab, column), y)
 }
+
+// The color of the bridge's bars on the chart.
+pub const bar_green = TestColor { r: 44, g: 127, b: 117, a: 255 }
 
 pub fn is_snow(color: TestColor) -> Bool { color.r > 200 and color.g > 200 and color.b > 200 }
 

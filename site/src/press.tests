@@ -1,11 +1,10 @@
 // Presses of − and +. The first valley's layers are in play.tests.
-import json
 import random { Rng }
 import test_tabs { BrowserTab, css, wait }
 import ./play { drill, gap_of, handle, open_game, open_touch_screen, pair, year_of }
+import ./pointers { Point, Pointer, lift, move_to, point_on, press, put_down }
 import ./rules/expedition { Expedition }
 import ./rules/level { Level }
-import ./rules/logbook { Logbook }
 import ./rules/rafts
 import ./words
 
@@ -13,37 +12,6 @@ with test_tabs
 
 const plus = "Widen gap 1 of Core 1"
 const minus = "Narrow gap 1 of Core 1"
-
-type Pointer = mouse | finger
-
-// A place in the window, which stays where it is whatever moves under it.
-data Point { x: F64, y: F64 }
-
-// Scrolls to a button and lets the bench come to rest. `across` is 0.5 for the button's middle.
-fn point_on(tab: BrowserTab, button: Str, across: F64 = 0.5) -> Point {
-  tab.focus(button)
-  wait(1s)
-  box = tab.bounding_box(button)
-  Point { x: box.x + box.width * across, y: box.y + box.height / 2.0 }
-}
-
-// This aims at the whole page, since a step would first scroll anything smaller into sight.
-fn put_down(tab: BrowserTab, pointer: Pointer, point: Point) {
-  page = tab.bounding_box(css("html"))
-  (x, y) = (point.x - page.x, point.y - page.y)
-  if pointer == :finger { return tab.finger_down(css("html"), x, y) }
-  tab.point_at(css("html"), x, y)
-  tab.pointer_down()
-}
-
-fn lift(tab: BrowserTab, pointer: Pointer) {
-  if pointer == :finger { tab.finger_up() } else { tab.pointer_up() }
-}
-
-fn press(tab: BrowserTab, pointer: Pointer, point: Point) {
-  put_down(tab, pointer, point)
-  lift(tab, pointer)
-}
 
 test "four taps on + give 1, 2, 3 and 3, whether they're aimed or all on one spot" {
   set_time_limit(2m)
@@ -207,13 +175,9 @@ test "a press that slides away is called off, and one that began disabled does n
   lift(tab, pointer)
   expect gap_of(tab, "Core 1") == "1"
 
-  put_down(tab, pointer, point_on(tab, plus))
-  if pointer == :finger {
-    tab.finger_move(plus, 11.0, 60.0)
-  } else {
-    tab.point_at(plus, 11.0, 60.0)
-  }
-
+  point = point_on(tab, plus)
+  put_down(tab, pointer, point)
+  move_to(tab, pointer, Point { ..point, y: point.y + 52.0 })
   lift(tab, pointer)
   expect gap_of(tab, "Core 1") == "1"
 }
@@ -236,8 +200,8 @@ test "the right mouse button doesn't press +, and Ctrl+Left doesn't slide a core
 // How far the middle of Core 1's buttons is from the line after a year on the ruler.
 fn buttons_from_line_after(tab: BrowserTab, year: Int) -> F64 {
   buttons = tab.bounding_box(play.in_lane("Core 1", ".gap"))
-  line = tab.bounding_box(css(".bench")).x + play.bench_x(tab, F64(2027 - year + 1))
-  (buttons.x + buttons.width / 2.0 - line).abs()
+  line = play.point_in_lane(tab, "Core 1", F64(2027 - year + 1))
+  (buttons.x + buttons.width / 2.0 - line.x).abs()
 }
 
 test "the buttons stay where they were first pressed, until a reload puts them under the crust" {
@@ -266,9 +230,7 @@ test "the buttons stay through Undo of their own presses, and rejoin the crust w
 
   // The core's upper piece has five stripes.
   tab.press_in(handle("Core 1"), "Home")
-  gap = tab.bounding_box(play.in_lane("Core 1", ".gap"))
-  crust = tab.bounding_box(css(".bench")).x + play.bench_x(tab, 5.0)
-  expect (gap.x + gap.width / 2.0 - crust).abs() < 1.0
+  expect buttons_from_line_after(tab, 2023) < 1.0
 }
 
 test "the buttons stay under a finger when a press changes how many lines the hint takes" {

@@ -1,15 +1,15 @@
 // Links and rafts on the page. The first valley's layers are in play.tests.
 import test_tabs { BrowserTab, TestColor, css }
 import ./play {
-  bench_color, drag_to_year, drill, handle, loose_score_of, open_game, pair, pull_to_years,
+  bench_color, drag_to_year, drill, handle, lane_y, loose_score_of, open_game, pair, pull_to_years,
   raft_switch, rafts, score_of, with_core_1_at, with_raft_of_three, year_of,
 }
 
 with test_tabs
 
-// Whether a link's dashes run along the bottom of a lane, from this column.
-fn is_outlined(tab: BrowserTab, lane: Int, column: F64) -> Bool {
-  y = 159.0 + 50.0 * F64(lane)
+// Whether a link's dashes run along the bottom of a core, from this column.
+fn is_outlined(tab: BrowserTab, core: Str, column: F64) -> Bool {
+  y = lane_y(tab, core) + 15.0
   [0.2, 0.35, 0.5].any(part => bench_color(tab, column + part, y) == link_blue)
 }
 
@@ -17,12 +17,12 @@ const link_blue = TestColor { r: 77, g: 166, b: 255, a: 255 }
 
 test "linked pieces have their own outline, which the legend names" {
   tab = with_core_1_at(2010)
-  expect not is_outlined(tab, 1, 19.0) and not is_outlined(tab, 2, 31.0)
+  expect not is_outlined(tab, "Core 1", 19.0) and not is_outlined(tab, "Sled core", 31.0)
   drag_to_year(tab, "Core 1", 2009)
-  expect is_outlined(tab, 1, 19.0) and is_outlined(tab, 2, 31.0)
+  expect is_outlined(tab, "Core 1", 19.0) and is_outlined(tab, "Sled core", 31.0)
 
   // Neither Core 1's lower piece nor the green one is linked.
-  expect not is_outlined(tab, 1, 27.0) and not is_outlined(tab, 0, 2.0)
+  expect not is_outlined(tab, "Core 1", 27.0) and not is_outlined(tab, "Surface core", 2.0)
   expect tab.texts(css(".legend li:has(.linked)")) == ["Linked to another loose piece"]
 }
 
@@ -46,12 +46,13 @@ test "each core that's loose beside the selected one is scored against it" {
 test "the stripes in that score get ticks and crosses, and their snowfall is charted" {
   tab = with_core_1_at(2009)
 
-  // The sled core's first four stripes match, and the next three clash. Its lane's top is at 230.
-  tick = bench_color(tab, 23.54, 233.0)
-  cross = bench_color(tab, 26.5, 233.0)
-  expect play.is_snow(tick) and not play.is_snow(bench_color(tab, 23.5, 229.0))
+  // The sled core's first four stripes match, and the next three clash.
+  marks = lane_y(tab, "Sled core") - 11.0
+  tick = bench_color(tab, 23.54, marks)
+  cross = bench_color(tab, 26.5, marks)
+  expect play.is_snow(tick) and not play.is_snow(bench_color(tab, 23.5, marks - 4.0))
   expect cross.r > cross.b + 80
-  expect play.is_snow(bench_color(tab, 30.5, 233.0))
+  expect play.is_snow(bench_color(tab, 30.5, marks))
 
   // Its fifth stripe is 8 thick, which is 34 high, and its ninth isn't beside Core 1.
   is_charted =
@@ -164,7 +165,8 @@ test "a green core's loose piece links and carries, but makes no raft" {
   tab = open_game()
   drill(tab, "West", 55)
   expect year_of(tab, "Core 1") == 2022 and rafts(tab).is_empty()
-  expect loose_score_of(tab, "Surface core") == "5 of 5 match Core 1" and is_outlined(tab, 0, 8.0)
+  expect loose_score_of(tab, "Surface core") == "5 of 5 match Core 1"
+    and is_outlined(tab, "Surface core", 8.0)
   for _ in 0..2 { tab.click("Widen gap 1 of Surface core") }
   expect year_of(tab, "Core 1") == 2020
   tab.press_in(handle("Core 1"), "right")

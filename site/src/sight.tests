@@ -1,11 +1,10 @@
 // What can be seen together in a small window.
-import json
 import random
 import test_tabs { BoundingBox, BrowserTab, css }
 import ./play { drill, handle, open_touch_screen }
+import ./pointers { lift }
 import ./rules/core { Spot }
 import ./rules/expedition { Expedition }
-import ./rules/logbook { Logbook }
 import ./words
 
 with test_tabs
@@ -93,9 +92,7 @@ test "in any window from 360 by 320 up, any core can be brought under the chart 
 
   scroll_to(tab, "Sled core")
   year = play.year_of(tab, "Sled core")
-  column_width = tab.bounding_box(css(".bench")).width / F64(game.bench.columns)
-  tab.finger_down(handle("Sled core"), 50.0, 18.0)
-  tab.finger_move(handle("Sled core"), 50.0 - 2.0 * column_width, 18.0)
-  tab.finger_up()
+  play.pull_to_years(tab, "Sled core", [year + 2], pointer: :finger)
+  lift(tab, :finger)
   expect play.year_of(tab, "Sled core") == year + 2 and is_seen_with_chart(tab, "Sled core", height)
 }

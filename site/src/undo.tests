@@ -1,10 +1,11 @@
 // Undo on the page. The first valley's layers are in play.tests.
 import random
-import test_tabs { BrowserTab, css, wait }
+import test_tabs { css, wait }
 import ./play {
-  drag_to_year, gap_of, handle, open_game, pair, pull_to_years, raft_switch, rafts, selected,
-  with_core_1_at, year_of,
+  drag_to_year, gap_of, handle, open_game, pair, point_in_lane, pull_to_years, raft_switch, rafts,
+  selected, with_core_1_at, year_of,
 }
+import ./pointers { Pointer, lift, move_to, point_on, press, put_down }
 
 with test_tabs
 
@@ -157,29 +158,25 @@ test "a move that another tab makes during a drag is never taken back here" {
 
 test "two fingers that drag at once make one move" {
   tab = with_core_1_at(2020)
-  bench = css(".bench")
-  tab.finger_down(bench, play.bench_x(tab, 25.5), 244.0)
-  tab.finger_down(bench, play.bench_x(tab, 9.5), 194.0, finger: 2)
-  tab.finger_move(bench, play.bench_x(tab, 23.5), 244.0)
-  tab.finger_move(bench, play.bench_x(tab, 6.5), 194.0, finger: 2)
-  tab.finger_up()
+  put_down(tab, :finger, point_in_lane(tab, "Sled core", 25.5))
+  put_down(tab, :second_finger, point_in_lane(tab, "Core 1", 9.5))
+  move_to(tab, :finger, point_in_lane(tab, "Sled core", 23.5))
+  move_to(tab, :second_finger, point_in_lane(tab, "Core 1", 6.5))
+  lift(tab, :finger)
   expect pair(tab) == (2023, 2007) and tab.is_disabled("Undo")
-  tab.finger_up(finger: 2)
+  lift(tab, :second_finger)
   tab.click("Undo")
   expect pair(tab) == (2020, 2005) and selected(tab) == "Sled core"
 }
 
 test "a second finger's tap on + during a drag is part of that move" {
   tab = play.open_touch_screen(820, 1180)
-  tab.focus(handle("Sled core"))
-  bench = css(".bench")
-  tab.finger_down(bench, play.bench_x(tab, 25.5), 194.0)
-  tab.finger_move(bench, play.bench_x(tab, 20.5), 194.0)
-  tab.finger_down("Widen gap 1 of Surface core", 11.0, 8.0, finger: 2)
-  tab.finger_up(finger: 2)
+  plus = point_on(tab, "Widen gap 1 of Surface core")
+  pull_to_years(tab, "Sled core", [2010], pointer: :finger)
+  press(tab, :second_finger, plus)
   expect year_of(tab, "Sled core") == 2010 and gap_of(tab, "Surface core") == "1"
   expect tab.is_disabled("Undo")
-  tab.finger_up()
+  lift(tab, :finger)
   tab.click("Undo")
   expect year_of(tab, "Sled core") == 2005 and gap_of(tab, "Surface core") == "0"
   expect selected(tab) == "Sled core" and tab.is_disabled("Undo")
@@ -188,63 +185,47 @@ test "a second finger's tap on + during a drag is part of that move" {
 test "a second finger's tap on a held core doesn't end the drag" {
   tab = play.open_touch_screen(820, 1180)
   tab.focus(handle("Sled core"))
-  bench = css(".bench")
-  tab.finger_down(bench, play.bench_x(tab, 25.5), 194.0)
-  tab.finger_move(bench, play.bench_x(tab, 20.5), 194.0)
-  tab.finger_down(bench, play.bench_x(tab, 26.5), 194.0, finger: 2)
-  tab.finger_up(finger: 2)
-  tab.finger_move(bench, play.bench_x(tab, 16.5), 194.0)
+  put_down(tab, :finger, point_in_lane(tab, "Sled core", 25.5))
+  move_to(tab, :finger, point_in_lane(tab, "Sled core", 20.5))
+  press(tab, :second_finger, point_in_lane(tab, "Sled core", 26.5))
+  move_to(tab, :finger, point_in_lane(tab, "Sled core", 16.5))
   expect year_of(tab, "Sled core") == 2014 and tab.is_disabled("Undo")
-  tab.finger_up()
+  lift(tab, :finger)
   tab.click("Undo")
   expect year_of(tab, "Sled core") == 2005 and tab.is_disabled("Undo")
 }
 
 // The pointer that holds the core, and the columns that it and the core had at its press.
-data Holder { pointer: Int, pressed_at: Int, start: Int }
+data Holder { pointer: Pointer, pressed_at: Int, start: Int }
 
 test "however a mouse and two fingers take turns on a core, a drag is its first pointer's alone" {
   set_time_limit(3m)
   var rng = random.new(each(1, 2, 3))
   tab = open_game()
-  bench = css(".bench")
 
-  // Pointer 0 is the mouse. The sled core is 12 columns long, and its lane's middle is at 194.
-  var is_down = [false, false, false]
+  // The sled core is 12 columns long.
+  var down = Set<Pointer>()
   var holder: Holder? = none
   var start = 22, earlier = List<Int>()
   for step in 0..43 {
     is_ending = step >= 40
-    pointer = if is_ending { step - 40 } else { rng.below(3) }
-    if not is_down[pointer] {
+    pointer = Pointer.all[if is_ending { step - 40 } else { rng.below(3) }]
+    if not down.has(pointer) {
       if is_ending { continue }
       column = start + rng.below(12)
-      x = play.bench_x(tab, F64(column) + 0.5)
-      if pointer == 0 {
-        tab.point_at(bench, x, 194.0)
-        tab.pointer_down()
-      } else {
-        tab.finger_down(bench, x, 194.0, finger: pointer)
-      }
-
-      is_down[pointer] = true
+      put_down(tab, pointer, point_in_lane(tab, "Sled core", F64(column) + 0.5))
+      down.add(pointer)
       if holder is none { holder = Holder { pointer, pressed_at: column, start } }
     } else if is_ending or rng.below(2) == 0 {
-      if pointer == 0 { tab.pointer_up() } else { tab.finger_up(finger: pointer) }
-      is_down[pointer] = false
+      lift(tab, pointer)
+      _ = down.swap_remove(pointer)
       if holder is some(held) and held.pointer == pointer {
         if start != held.start { earlier.push(held.start) }
         holder = none
       }
     } else {
       column = rng.below(34)
-      x = play.bench_x(tab, F64(column) + 0.5)
-      if pointer == 0 {
-        tab.point_at(bench, x, 194.0)
-      } else {
-        tab.finger_move(bench, x, 194.0, finger: pointer)
-      }
-
+      move_to(tab, pointer, point_in_lane(tab, "Sled core", F64(column) + 0.5))
       if holder is some(held) and held.pointer == pointer {
         start = (held.start + column - held.pressed_at).clamp(0, 22)
       }

@@ -1,17 +1,15 @@
 import test_tabs { BrowserTab, TestColor, css }
 import ./play {
-  bench_color, bench_x, handle, is_snow, open_game, score_of, slide_to_column, years_of,
+  bench_color, handle, is_snow, lane_y, open_game, point_in_lane, pull_to_years, score_of,
+  slide_to_column, years_of,
 }
+import ./pointers { lift, move_to, put_down }
 
 with test_tabs
 
-// The middles of the first two lanes.
-const first_lane = 144.0
-const second_lane = 194.0
-
 const flag_red = TestColor { r: 229, g: 56, b: 59, a: 255 }
 
-fn is_bar(color: TestColor) -> Bool { color == TestColor { r: 44, g: 127, b: 117, a: 255 } }
+fn is_bar(color: TestColor) -> Bool { color == play.bar_green }
 
 test "the bench opens with a surface core and the sled's" {
   tab = open_game()
@@ -22,14 +20,21 @@ test "the bench opens with a surface core and the sled's" {
   expect tab.name_of(css("#bench")) == "The bench, with a bridge of 5 years"
 }
 
+test "the lanes are 50 pixels apart, with the deepest core's lowest" {
+  tab = open_game()
+  expect (lane_y(tab, "Surface core"), lane_y(tab, "Sled core")) == (144.0, 194.0)
+  play.drill(tab, "West", 110)
+  expect (lane_y(tab, "Core 1"), lane_y(tab, "Sled core")) == (194.0, 244.0)
+}
+
 test "a stripe is as wide as its snowfall was deep, and ash has its color" {
   tab = open_game()
 
   // The sled core begins with 14 and then 2, and its eighth stripe is violet.
-  expect is_snow(bench_color(tab, 22.2, second_lane))
-    and is_snow(bench_color(tab, 23.5, second_lane))
-  expect not is_snow(bench_color(tab, 23.3, second_lane))
-  violet = bench_color(tab, 29.1, second_lane)
+  lane = lane_y(tab, "Sled core")
+  expect is_snow(bench_color(tab, 22.2, lane)) and is_snow(bench_color(tab, 23.5, lane))
+  expect not is_snow(bench_color(tab, 23.3, lane))
+  violet = bench_color(tab, 29.1, lane)
   expect violet.b > 200 and violet.r > violet.g + 30
 }
 
@@ -123,36 +128,31 @@ test "a match is lit green, and a clash red" {
   expect matching.g > matching.r + 50 and clashing.r > clashing.g + 50
 }
 
-fn drag_sled_core(tab: BrowserTab, columns: F64) {
-  tab.point_at(css(".bench"), bench_x(tab, 25.5), second_lane)
-  tab.pointer_down()
-  tab.point_at(css(".bench"), bench_x(tab, 25.5 + columns), second_lane + 60.0)
-}
-
 test "a core is dragged to the nearest year, and stays when it's let go" {
   tab = open_game()
-  drag_sled_core(tab, -6.6)
-  tab.pointer_up()
-  tab.point_at(css(".bench"), bench_x(tab, 20.0), second_lane)
+  put_down(tab, :mouse, point_in_lane(tab, "Sled core", 25.5))
+  move_to(tab, :mouse, point_in_lane(tab, "Sled core", 18.9, below: 60.0))
+  lift(tab, :mouse)
+  move_to(tab, :mouse, point_in_lane(tab, "Sled core", 20.0))
   expect years_of(tab, "Sled core") == "2012 to 2001"
-  expect is_snow(bench_color(tab, 15.2, second_lane))
-    and not is_snow(bench_color(tab, 30.5, second_lane))
+  lane = lane_y(tab, "Sled core")
+  expect is_snow(bench_color(tab, 15.2, lane)) and not is_snow(bench_color(tab, 30.5, lane))
 }
 
 test "Escape calls off a drag" {
   tab = open_game()
-  drag_sled_core(tab, -6.0)
+  pull_to_years(tab, "Sled core", [2011])
+  move_to(tab, :mouse, point_in_lane(tab, "Sled core", 22.0, below: 60.0))
   expect years_of(tab, "Sled core") == "2011 to 2000"
   tab.press("escape")
-  tab.point_at(css(".bench"), bench_x(tab, 24.0), second_lane)
+  move_to(tab, :mouse, point_in_lane(tab, "Sled core", 24.0))
   tab.pointer_up()
   expect years_of(tab, "Sled core") == "2005 to 1994"
 }
 
 test "a touch that's interrupted puts the core back" {
   tab = open_game()
-  tab.finger_down(css(".bench"), bench_x(tab, 25.5), second_lane)
-  tab.finger_move(css(".bench"), bench_x(tab, 20.5), second_lane)
+  pull_to_years(tab, "Sled core", [2010], pointer: :finger)
   expect years_of(tab, "Sled core") == "2010 to 1999"
   tab.cancel_touch()
   expect years_of(tab, "Sled core") == "2005 to 1994"
@@ -163,10 +163,7 @@ test "a held core keeps its year when the bench is scrolled under it" {
   tab.resize(500, 900)
   play.set_out(tab, "Deep ice", 1)
   expect play.year_of(tab, "Sled core") == 1979
-  tab.hover(handle("Sled core"))
-  held = tab.bounding_box(handle("Sled core"))
-  tab.pointer_down()
-  tab.point_at(handle("Sled core"), held.width / 2.0 - 26.0, held.height / 2.0)
+  pull_to_years(tab, "Sled core", [1981])
   before = tab.bounding_box(css(".bench")).x
   tab.scroll_by(css(".bench-scroller"), -200.0, 0.0)
   expect tab.bounding_box(css(".bench")).x == before + 200.0
@@ -187,8 +184,8 @@ test "a gap opens by up to three years, and closes again" {
   tab = open_game()
   for _ in 0..4 { tab.press_in("Widen gap 1 of Surface core", "enter") }
   expect tab.texts(css("output")) == ["3"] and years_of(tab, "Surface core") == "2027 to 2015"
-  expect not is_snow(bench_color(tab, 7.5, first_lane))
-    and is_snow(bench_color(tab, 12.5, first_lane))
+  lane = lane_y(tab, "Surface core")
+  expect not is_snow(bench_color(tab, 7.5, lane)) and is_snow(bench_color(tab, 12.5, lane))
   tab.click("Narrow gap 1 of Surface core")
   expect tab.texts(css("output")) == ["2"] and years_of(tab, "Surface core") == "2027 to 2016"
 }
