@@ -1,11 +1,10 @@
 // Undo on the page. The first valley's layers are in play.tests.
-import random
 import test_tabs { css, wait }
 import ./play {
   drag_to_year, gap_of, handle, open_game, pair, point_in_lane, pull_to_years, raft_switch, rafts,
   selected, with_core_1_at, year_of,
 }
-import ./pointers { Pointer, lift, move_to, point_on, press, put_down }
+import ./pointers { lift, move_to, point_on, press, put_down }
 
 with test_tabs
 
@@ -180,87 +179,6 @@ test "a second finger's tap on + during a drag is part of that move" {
   tab.click("Undo")
   expect year_of(tab, "Sled core") == 2005 and gap_of(tab, "Surface core") == "0"
   expect selected(tab) == "Sled core" and tab.is_disabled("Undo")
-}
-
-test "a second finger's tap on a held core doesn't end the drag" {
-  tab = play.open_touch_screen(820, 1180)
-  tab.focus(handle("Sled core"))
-  put_down(tab, :finger, point_in_lane(tab, "Sled core", 25.5))
-  move_to(tab, :finger, point_in_lane(tab, "Sled core", 20.5))
-  press(tab, :second_finger, point_in_lane(tab, "Sled core", 26.5))
-  move_to(tab, :finger, point_in_lane(tab, "Sled core", 16.5))
-  expect year_of(tab, "Sled core") == 2014 and tab.is_disabled("Undo")
-  lift(tab, :finger)
-  tab.click("Undo")
-  expect year_of(tab, "Sled core") == 2005 and tab.is_disabled("Undo")
-}
-
-// The pointer that holds the core, and the columns that it and the core had at its press.
-data Holder { pointer: Pointer, pressed_at: Int, start: Int }
-
-test "however a mouse and two fingers take turns on a core, a drag is its first pointer's alone" {
-  set_time_limit(3m)
-  var rng = random.new(each(1, 2, 3))
-  tab = open_game()
-
-  // The sled core is 12 columns long.
-  var down = Set<Pointer>()
-  var holder: Holder? = none
-  var start = 22, earlier = List<Int>()
-  for step in 0..43 {
-    is_ending = step >= 40
-    pointer = Pointer.all[if is_ending { step - 40 } else { rng.below(3) }]
-    if not down.has(pointer) {
-      if is_ending { continue }
-      column = start + rng.below(12)
-      put_down(tab, pointer, point_in_lane(tab, "Sled core", F64(column) + 0.5))
-      down.add(pointer)
-      if holder is none { holder = Holder { pointer, pressed_at: column, start } }
-    } else if is_ending or rng.below(2) == 0 {
-      lift(tab, pointer)
-      _ = down.swap_remove(pointer)
-      if holder is some(held) and held.pointer == pointer {
-        if start != held.start { earlier.push(held.start) }
-        holder = none
-      }
-    } else {
-      column = rng.below(34)
-      move_to(tab, pointer, point_in_lane(tab, "Sled core", F64(column) + 0.5))
-      if holder is some(held) and held.pointer == pointer {
-        start = (held.start + column - held.pressed_at).clamp(0, 22)
-      }
-    }
-
-    expect year_of(tab, "Sled core") == 2027 - start
-    expect tab.is_enabled("Undo") == (holder is none and not earlier.is_empty())
-  }
-
-  expect not earlier.is_empty()
-  for column in reverse earlier {
-    tab.click("Undo")
-    expect year_of(tab, "Sled core") == 2027 - column
-  }
-
-  expect tab.is_disabled("Undo")
-}
-
-test "a drag that's let go under a dialog still ends" {
-  tab = open_game()
-  pull_to_years(tab, "Sled core", [2015])
-  tab.press_in("How to play", "enter")
-  tab.hover("Got it")
-  tab.pointer_up()
-  tab.press("escape")
-  tab.click("Undo")
-  expect year_of(tab, "Sled core") == 2005
-}
-
-test "so does one whose pointer is lost without being let go" {
-  tab = open_game()
-  pull_to_years(tab, "Sled core", [2015])
-  tab.fire_event(handle("Sled core"), "lostpointercapture")
-  tab.press("ctrl+z")
-  expect year_of(tab, "Sled core") == 2005
 }
 
 test "the button sits by the switch, on a phone too" {

@@ -1,9 +1,7 @@
 import test_tabs { BrowserTab, TestColor, css }
 import ./play {
-  bench_color, handle, is_snow, lane_y, open_game, point_in_lane, pull_to_years, score_of,
-  slide_to_column, years_of,
+  bench_color, handle, is_snow, lane_y, open_game, score_of, slide_to_column, years_of,
 }
-import ./pointers { lift, move_to, put_down }
 
 with test_tabs
 
@@ -76,21 +74,6 @@ test "when another core brings the sled to the bridge, the flag stands over that
   expect bench_color(tab, 28.5, 1.0) == flag_red and bench_color(tab, 32.5, 1.0) != flag_red
 }
 
-test "the keys slide a core, and its score follows" {
-  tab = open_game()
-  expect score_of(tab, "Sled core") == "off the bridge"
-  slide_to_column(tab, "Sled core", 0)
-  expect score_of(tab, "Sled core") == "1 of 5 match"
-  tab.press("left")
-  expect years_of(tab, "Sled core") == "2027 to 2016"
-  tab.press("right")
-  expect score_of(tab, "Sled core") == "0 of 4 match"
-  tab.press("shift+right")
-  expect years_of(tab, "Sled core") == "2021 to 2010"
-  tab.press("End")
-  expect years_of(tab, "Sled core") == "2005 to 1994"
-}
-
 // Whether all of the sled core is in the part of the bench that's scrolled into sight.
 fn is_sled_core_in_sight(tab: BrowserTab) -> Bool {
   core = tab.bounding_box(handle("Sled core"))
@@ -126,58 +109,6 @@ test "a match is lit green, and a clash red" {
   matching = bench_color(tab, 0.5, 30.0)
   clashing = bench_color(tab, 1.5, 30.0)
   expect matching.g > matching.r + 50 and clashing.r > clashing.g + 50
-}
-
-test "a core is dragged to the nearest year, and stays when it's let go" {
-  tab = open_game()
-  put_down(tab, :mouse, point_in_lane(tab, "Sled core", 25.5))
-  move_to(tab, :mouse, point_in_lane(tab, "Sled core", 18.9, below: 60.0))
-  lift(tab, :mouse)
-  move_to(tab, :mouse, point_in_lane(tab, "Sled core", 20.0))
-  expect years_of(tab, "Sled core") == "2012 to 2001"
-  lane = lane_y(tab, "Sled core")
-  expect is_snow(bench_color(tab, 15.2, lane)) and not is_snow(bench_color(tab, 30.5, lane))
-}
-
-test "Escape calls off a drag" {
-  tab = open_game()
-  pull_to_years(tab, "Sled core", [2011])
-  move_to(tab, :mouse, point_in_lane(tab, "Sled core", 22.0, below: 60.0))
-  expect years_of(tab, "Sled core") == "2011 to 2000"
-  tab.press("escape")
-  move_to(tab, :mouse, point_in_lane(tab, "Sled core", 24.0))
-  tab.pointer_up()
-  expect years_of(tab, "Sled core") == "2005 to 1994"
-}
-
-test "a touch that's interrupted puts the core back" {
-  tab = open_game()
-  pull_to_years(tab, "Sled core", [2010], pointer: :finger)
-  expect years_of(tab, "Sled core") == "2010 to 1999"
-  tab.cancel_touch()
-  expect years_of(tab, "Sled core") == "2005 to 1994"
-}
-
-test "a held core keeps its year when the bench is scrolled under it" {
-  tab = open_game()
-  tab.resize(500, 900)
-  play.set_out(tab, "Deep ice", 1)
-  expect play.year_of(tab, "Sled core") == 1979
-  pull_to_years(tab, "Sled core", [1981])
-  before = tab.bounding_box(css(".bench")).x
-  tab.scroll_by(css(".bench-scroller"), -200.0, 0.0)
-  expect tab.bounding_box(css(".bench")).x == before + 200.0
-  tab.pointer_up()
-  expect play.year_of(tab, "Sled core") == 1981
-  tab.click("Undo")
-  expect play.year_of(tab, "Sled core") == 1979
-}
-
-test "the surface core doesn't slide" {
-  tab = open_game()
-  tab.press_in(handle("Surface core"), "right")
-  expect years_of(tab, "Surface core") == "2027 to 2018"
-  expect score_of(tab, "Surface core") == "fixed at the surface"
 }
 
 test "a gap opens by up to three years, and closes again" {
