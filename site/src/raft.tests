@@ -135,32 +135,6 @@ test "a drag keeps its raft past the place where it turns green, but a green cor
   expect pair(tab) == (2014, 2009) and year_of(tab, "Core 3") == 2020
 }
 
-test "when a hanging core has no room to be carried, the other part makes way" {
-  tab = with_core_1_at(2008)
-  expect loose_score_of(tab, "Sled core") == "3 of 8 match Core 1"
-  tab.hover("Widen gap 1 of Core 1")
-  button = tab.bounding_box("Widen gap 1 of Core 1")
-  tab.pointer_down()
-  tab.pointer_up()
-  expect pair(tab) == (2009, 2005) and loose_score_of(tab, "Sled core") == "7 of 7 match Core 1"
-  expect tab.bounding_box("Widen gap 1 of Core 1") == button
-}
-
-test "+ carries a core that hangs on the lower part, but not one that hangs on both" {
-  tab = with_core_1_at(2008)
-  tab.press("shift+left")
-  expect pair(tab) == (2013, 2010)
-  tab.click("Widen gap 1 of Core 1")
-  expect play.years_of(tab, "Core 1") == "2013 to 2002" and pair(tab) == (2013, 2009)
-  expect loose_score_of(tab, "Sled core") == "7 of 7 match Core 1"
-  tab.click("Widen gap 1 of Core 1")
-  expect play.years_of(tab, "Core 1") == "2013 to 2001" and pair(tab) == (2013, 2009)
-  expect loose_score_of(tab, "Sled core") == "4 of 7 match Core 1"
-  tab.click("Narrow gap 1 of Core 1")
-  expect play.years_of(tab, "Core 1") == "2013 to 2002" and pair(tab) == (2013, 2009)
-  expect loose_score_of(tab, "Sled core") == "7 of 7 match Core 1"
-}
-
 test "a green core's loose piece links and carries, but makes no raft" {
   tab = open_game()
   drill(tab, "West", 55)
@@ -171,22 +145,4 @@ test "a green core's loose piece links and carries, but makes no raft" {
   expect year_of(tab, "Core 1") == 2020
   tab.press_in(handle("Core 1"), "right")
   expect year_of(tab, "Core 1") == 2019 and play.years_of(tab, "Surface core") == "2027 to 2016"
-}
-
-test "+ is disabled when the lower part is at the bench's end and the upper part is green" {
-  tab = open_game()
-
-  // This save is from before there were rafts. Everything is tied but the sled core's lower piece.
-  saved = `{"level":"novice","number":9,"this_year":2027,"drilled":[{"side":"east","top":25},`
-    + `{"side":"west","top":65},{"side":"west","top":110}],"starts":[0,8,21,25,3,9,15]}`
-  play.load_save(tab, saved)
-  plus = "Widen gap 1 of Sled core"
-  for _ in 0..2 {
-    expect tab.attribute(plus, "aria-disabled") == "false"
-    tab.click(plus)
-  }
-
-  expect tab.attribute(plus, "aria-disabled") == "true"
-  tab.press_in(plus, "enter")
-  expect play.years_of(tab, "Sled core") == "2006 to 1994"
 }

@@ -1,7 +1,5 @@
 import test_tabs { BrowserTab, TestColor, css }
-import ./play {
-  bench_color, handle, is_snow, lane_y, open_game, score_of, slide_to_column, years_of,
-}
+import ./play { bench_color, handle, is_snow, lane_y, open_game, slide_to_column, years_of }
 
 with test_tabs
 
@@ -109,41 +107,4 @@ test "a match is lit green, and a clash red" {
   matching = bench_color(tab, 0.5, 30.0)
   clashing = bench_color(tab, 1.5, 30.0)
   expect matching.g > matching.r + 50 and clashing.r > clashing.g + 50
-}
-
-test "a gap opens by up to three years, and closes again" {
-  tab = open_game()
-  for _ in 0..4 { tab.press_in("Widen gap 1 of Surface core", "enter") }
-  expect tab.texts(css("output")) == ["3"] and years_of(tab, "Surface core") == "2027 to 2015"
-  lane = lane_y(tab, "Surface core")
-  expect not is_snow(bench_color(tab, 7.5, lane)) and is_snow(bench_color(tab, 12.5, lane))
-  tab.click("Narrow gap 1 of Surface core")
-  expect tab.texts(css("output")) == ["2"] and years_of(tab, "Surface core") == "2027 to 2016"
-}
-
-test "the gap buttons of a core at the bench's end stay under the pointer" {
-  tab = open_game()
-  play.set_out(tab, "First season", 440)
-  tab.hover("Widen gap 1 of Sled core")
-  for _ in 0..3 {
-    tab.pointer_down()
-    tab.pointer_up()
-  }
-
-  expect years_of(tab, "Sled core") == "2008 to 1994"
-  for _ in 0..3 { tab.click("Narrow gap 1 of Sled core") }
-  expect years_of(tab, "Sled core") == "2005 to 1994"
-}
-
-test "a gap above a tied piece moves the top of the core, and keeps the tie" {
-  set_time_limit(2m)
-  tab = open_game()
-  play.build_bridge(tab)
-
-  // This core has ages 10 to 12, a crust, and then ages 16 to 22.
-  play.drill(tab, "East", 90)
-  slide_to_column(tab, "Core 4", 13)
-  expect years_of(tab, "Core 4") == "2014 to 2005"
-  for _ in 0..3 { tab.click("Widen gap 1 of Core 4") }
-  expect years_of(tab, "Core 4") == "2017 to 2005" and score_of(tab, "Core 4") == "10 of 10 match"
 }

@@ -1,17 +1,101 @@
-// Presses of − and +. The first valley's layers are in play.tests.
+// − and + on the page. The first valley's layers are in play.tests.
 import random { Rng }
 import test_tabs { BrowserTab, css, wait }
-import ./play { drill, gap_of, handle, open_game, open_touch_screen, pair, year_of }
-import ./pointers { Point, Pointer, lift, move_to, point_on, press, put_down }
-import ./rules/expedition { Expedition }
-import ./rules/level { Level }
-import ./rules/rafts
-import ./words
+import ../play {
+  bench_color, drill, gap_of, handle, is_snow, lane_y, loose_score_of, open_game, open_touch_screen,
+  pair, score_of, slide_to_column, with_core_1_at, year_of, years_of,
+}
+import ../pointers { Point, Pointer, lift, move_to, point_on, press, put_down }
+import ../rules/expedition { Expedition }
+import ../rules/level { Level }
+import ../rules/rafts
+import ../words
 
 with test_tabs
 
 const plus = "Widen gap 1 of Core 1"
 const minus = "Narrow gap 1 of Core 1"
+
+test "a gap opens by up to three years, and closes again" {
+  tab = open_game()
+  for _ in 0..4 { tab.press_in("Widen gap 1 of Surface core", "enter") }
+  expect tab.texts(css("output")) == ["3"] and years_of(tab, "Surface core") == "2027 to 2015"
+  lane = lane_y(tab, "Surface core")
+  expect not is_snow(bench_color(tab, 7.5, lane)) and is_snow(bench_color(tab, 12.5, lane))
+  tab.click("Narrow gap 1 of Surface core")
+  expect tab.texts(css("output")) == ["2"] and years_of(tab, "Surface core") == "2027 to 2016"
+}
+
+test "a gap above a tied piece moves the top of the core, and keeps the tie" {
+  set_time_limit(2m)
+  tab = open_game()
+  play.build_bridge(tab)
+
+  // This core has ages 10 to 12, a crust, and then ages 16 to 22.
+  play.drill(tab, "East", 90)
+  slide_to_column(tab, "Core 4", 13)
+  expect years_of(tab, "Core 4") == "2014 to 2005"
+  for _ in 0..3 { tab.click("Widen gap 1 of Core 4") }
+  expect years_of(tab, "Core 4") == "2017 to 2005" and score_of(tab, "Core 4") == "10 of 10 match"
+}
+
+test "+ is disabled when the lower part is at the bench's end and the upper part is green" {
+  tab = open_game()
+
+  // This save is from before there were rafts. Everything is tied but the sled core's lower piece.
+  saved = `{"level":"novice","number":9,"this_year":2027,"drilled":[{"side":"east","top":25},`
+    + `{"side":"west","top":65},{"side":"west","top":110}],"starts":[0,8,21,25,3,9,15]}`
+  play.load_save(tab, saved)
+  button = "Widen gap 1 of Sled core"
+  for _ in 0..2 {
+    expect tab.attribute(button, "aria-disabled") == "false"
+    tab.click(button)
+  }
+
+  expect tab.attribute(button, "aria-disabled") == "true"
+  tab.press_in(button, "enter")
+  expect play.years_of(tab, "Sled core") == "2006 to 1994"
+}
+
+test "+ carries a core that hangs on the lower part, but not one that hangs on both" {
+  tab = with_core_1_at(2008)
+  tab.press("shift+left")
+  expect pair(tab) == (2013, 2010)
+  tab.click("Widen gap 1 of Core 1")
+  expect play.years_of(tab, "Core 1") == "2013 to 2002" and pair(tab) == (2013, 2009)
+  expect loose_score_of(tab, "Sled core") == "7 of 7 match Core 1"
+  tab.click("Widen gap 1 of Core 1")
+  expect play.years_of(tab, "Core 1") == "2013 to 2001" and pair(tab) == (2013, 2009)
+  expect loose_score_of(tab, "Sled core") == "4 of 7 match Core 1"
+  tab.click("Narrow gap 1 of Core 1")
+  expect play.years_of(tab, "Core 1") == "2013 to 2002" and pair(tab) == (2013, 2009)
+  expect loose_score_of(tab, "Sled core") == "7 of 7 match Core 1"
+}
+
+test "when a hanging core has no room to be carried, the other part makes way" {
+  tab = with_core_1_at(2008)
+  expect loose_score_of(tab, "Sled core") == "3 of 8 match Core 1"
+  tab.hover("Widen gap 1 of Core 1")
+  button = tab.bounding_box("Widen gap 1 of Core 1")
+  tab.pointer_down()
+  tab.pointer_up()
+  expect pair(tab) == (2009, 2005) and loose_score_of(tab, "Sled core") == "7 of 7 match Core 1"
+  expect tab.bounding_box("Widen gap 1 of Core 1") == button
+}
+
+test "the gap buttons of a core at the bench's end stay under the pointer" {
+  tab = open_game()
+  play.set_out(tab, "First season", 440)
+  tab.hover("Widen gap 1 of Sled core")
+  for _ in 0..3 {
+    tab.pointer_down()
+    tab.pointer_up()
+  }
+
+  expect years_of(tab, "Sled core") == "2008 to 1994"
+  for _ in 0..3 { tab.click("Narrow gap 1 of Sled core") }
+  expect years_of(tab, "Sled core") == "2005 to 1994"
+}
 
 test "four taps on + give 1, 2, 3 and 3, whether they're aimed or all on one spot" {
   set_time_limit(2m)
@@ -65,42 +149,47 @@ test "a mouse that's held still on − closes the gap, and then does nothing" {
   expect gap_of(tab, "Core 1") == "1"
 }
 
-fn pressed(take game: Expedition, piece: Int, years: Int) -> Expedition {
-  if rafts.with_gap_changed(game.bench, game.bridge(), piece, years, true) is some(starts) {
-    expect game.arrange(starts)
+fn pressed(take expedition: Expedition, piece: Int, years: Int) -> Expedition {
+  if rafts.with_gap_changed(expedition.bench, expedition.bridge(), piece, years, true)
+      is some(starts) {
+    expect expedition.arrange(starts)
   }
 
-  game
+  expedition
 }
 
 // A game with some stray cores and gaps, in which each core lies near an end of the bench.
 fn muddled(edit rng: Rng) -> Expedition {
-  var game = Expedition(Level.all[rng.below(3)], 1 + rng.below(9999), 2027)
+  var expedition = Expedition(Level.all[rng.below(3)], 1 + rng.below(9999), 2027)
   for _ in 0..3 {
-    spots = game.surveys().flat_map(survey => survey.spots())
-    _ = game.drill(spots[rng.below(spots.size)])
+    spots = expedition.surveys().flat_map(survey => survey.spots())
+    _ = expedition.drill(spots[rng.below(spots.size)])
   }
 
-  for _ in 0..20 { game = pressed(game, rng.below(game.bench.pieces.size), 1) }
-  for core in 0..game.bench.spots.size {
-    room = game.bench.columns - game.bench.end_of(core) + game.bench.start_of(core)
+  for _ in 0..20 {
+    expedition = pressed(expedition, rng.below(expedition.bench.pieces.size), 1)
+  }
+
+  for core in 0..expedition.bench.spots.size {
+    room =
+      expedition.bench.columns - expedition.bench.end_of(core) + expedition.bench.start_of(core)
     column = [0, 1, room - 2, room - 1, room][rng.below(5)]
-    expect game.arrange(game.bench.with_core_at(core, column))
+    expect expedition.arrange(expedition.bench.with_core_at(core, column))
   }
 
-  game
+  expedition
 }
 
 // A game and a piece, where pressing a button again and again moves first one part of the core and
 // then the other. Most gaps have a side that stays still, and those are easy.
 fn awkward_gap(years: Int, edit rng: Rng) -> (Expedition, Int) {
   loop {
-    game = muddled(edit rng)
-    piece = 1 + rng.below(game.bench.pieces.size - 1)
-    var after = copy game
+    expedition = muddled(edit rng)
+    piece = 1 + rng.below(expedition.bench.pieces.size - 1)
+    var after = copy expedition
     for _ in 0..3 { after = pressed(after, piece, years) }
-    if [piece - 1, piece].all(i => after.bench.starts()[i] != game.bench.starts()[i]) {
-      return (game, piece)
+    if [piece - 1, piece].all(i => after.bench.starts()[i] != expedition.bench.starts()[i]) {
+      return (expedition, piece)
     }
   }
 }
@@ -127,21 +216,21 @@ test "at any gap, presses on one spot each do what its button said, and leave th
   var rng = random.new(width)
   for first in [-1, 1, -1, 1] {
     (start, piece) = awkward_gap(first, edit rng)
-    var game = start
-    play.load_save(tab, play.save_of(game))
-    core = game.bench.pieces[piece].core
-    name = "gap {piece - game.bench.top_piece(core)} of {words.core_name(core)}"
+    var expedition = start
+    play.load_save(tab, play.save_of(expedition))
+    core = expedition.bench.pieces[piece].core
+    name = "gap {piece - expedition.bench.top_piece(core)} of {words.core_name(core)}"
     for years in [first, -first] {
       button = if years > 0 { "Widen {name}" } else { "Narrow {name}" }
       point = point_on(tab, button, across: 0.1 + 0.8 * rng.float())
       for _ in 0..4 {
-        gap = game.bench.gap_above(piece) else panic("it's a top piece")
+        gap = expedition.bench.gap_above(piece) else panic("it's a top piece")
         expected = if tab.is_disabled(button) { gap } else { gap + years }
         press(tab, pointer, point)
         wait([0ms, 1s][rng.below(2)])
-        game = pressed(game, piece, years)
+        expedition = pressed(expedition, piece, years)
         expect tab.texts(css("[aria-label='Years in {name}']")) == ["{expected}"]
-        expect play.save_in(tab) == play.save_of(game)
+        expect play.save_in(tab) == play.save_of(expedition)
         expect are_buttons_in_reach(tab)
       }
     }
