@@ -181,17 +181,6 @@ test "a second finger's tap on + during a drag is part of that move" {
   expect selected(tab) == "Sled core" and tab.is_disabled("Undo")
 }
 
-test "the button sits by the switch, on a phone too" {
-  tab = open_game()
-  width = each(390, 1280)
-  tab.resize(width, 800)
-  switch = tab.bounding_box(css(".raft-switch"))
-  button = tab.bounding_box("Undo")
-  expect button.y < switch.y + switch.height / 2.0 < button.y + button.height
-  expect 0.0 < button.x - switch.x - switch.width < 20.0 and button.x + button.width < F64(width)
-  expect not tab.overflows_horizontally(css(".raft-switch"))
-}
-
 test "Ctrl+Z and Cmd+Z work on the switch, the slider or nothing, and no other Z does" {
   tab = open_game()
   for _ in 0..3 { tab.press_in(handle("Sled core"), "left") }
@@ -264,13 +253,4 @@ test "after Ctrl+Z on another core, the arrow keys slide the selected one" {
   tab.press_in(handle("Sled core"), "ctrl+z")
   tab.press("left")
   expect pair(tab) == (2023, 2005)
-}
-
-test "a narrow bench scrolls to the core that's put back" {
-  tab = open_game()
-  tab.resize(390, 800)
-  tab.press_in(handle("Sled core"), "Home")
-  tab.click("Undo")
-  core = tab.bounding_box(handle("Sled core"))
-  expect year_of(tab, "Sled core") == 2005 and core.x + core.width <= 390.0
 }

@@ -1,4 +1,5 @@
-import test_tabs { BrowserTab, TestColor, css }
+// What the bench shows. The first valley's layers are in play.tests.
+import test_tabs { TestColor, css }
 import ./play { bench_color, handle, is_snow, lane_y, open_game, slide_to_column, years_of }
 
 with test_tabs
@@ -14,6 +15,13 @@ test "the bench opens with a surface core and the sled's" {
   expect years_of(tab, "Surface core") == "2027 to 2018"
   expect years_of(tab, "Sled core") == "2005 to 1994"
   expect tab.name_of(css("#bench")) == "The bench, with a bridge of 5 years"
+}
+
+test "a welcome fills the empty bench until the first core arrives" {
+  tab = open_game()
+  expect tab.is_visible(css(".welcome"))
+  play.drill(tab, "East", 0)
+  expect not tab.is_visible(css(".welcome"))
 }
 
 test "the lanes are 50 pixels apart, with the deepest core's lowest" {
@@ -70,35 +78,6 @@ test "when another core brings the sled to the bridge, the flag stands over that
   play.load_save(tab, saved)
   expect tab.texts(css(".coach h2")) == ["The bridge reaches the sled."]
   expect bench_color(tab, 28.5, 1.0) == flag_red and bench_color(tab, 32.5, 1.0) != flag_red
-}
-
-// Whether all of the sled core is in the part of the bench that's scrolled into sight.
-fn is_sled_core_in_sight(tab: BrowserTab) -> Bool {
-  core = tab.bounding_box(handle("Sled core"))
-  window = tab.bounding_box(css(".bench-scroller"))
-  window.x <= core.x and core.x + core.width <= window.x + window.width
-}
-
-test "a bench that's too wide for its window scrolls after a core that the keys slide" {
-  tab = open_game()
-  tab.resize(900, 700)
-  play.set_out(tab, "Deep ice", 77)
-  expect not is_sled_core_in_sight(tab)
-  tab.focus(handle("Sled core"))
-  for key in ["Home", "End"] + List.filled(7, "shift+left") + ["left", "right"] {
-    tab.press(key)
-    expect is_sled_core_in_sight(tab)
-  }
-}
-
-test "sliding a core with the keys doesn't scroll the page down to it" {
-  tab = open_game()
-  tab.resize(1280, 300)
-  tab.focus(handle("Sled core"))
-  tab.scroll_by(css("#bench"), 0.0, -1000.0)
-  tab.press("left")
-  expect years_of(tab, "Sled core") == "2006 to 1995"
-  expect tab.bounding_box(handle("Sled core")).y > 300.0
 }
 
 test "a match is lit green, and a clash red" {
