@@ -109,14 +109,15 @@ pub fn slide(core: Int, column: Int, carried: [Int]) {
   arrange(core, @current.bench.with_core_at(core, column, carried: carried))
 }
 
-// The layout with the gap above a piece changed by some years, if that's possible.
-pub fn with_gap_changed(piece: Int, years: Int) -> List<Int>? {
-  rafts.with_gap_changed(@bench, @bridge, piece, years, @moves_together)
+// Whether the gap above a piece can be changed by some years.
+pub fn can_change_gap(piece: Int, years: Int) -> Bool {
+  rafts.with_gap_changed(@bench, @bridge, piece, years, @moves_together) is not none
 }
 
 pub fn change_gap(piece: Int, years: Int) {
   @selected = @current.bench.pieces[piece].core
-  arrange(@selected, with_gap_changed(piece, years) else return)
+  starts = rafts.with_gap_changed(@bench, @bridge, piece, years, @moves_together) else return
+  arrange(@selected, starts)
 }
 
 pub fn undo() {

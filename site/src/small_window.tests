@@ -138,7 +138,7 @@ fn with_longest_core() -> Expedition {
   for top in [155, 40, 100, 200, 245] { expect game.drill(Spot { side: :west, top }) }
   for piece in 0..game.bench.pieces.size {
     for _ in 0..3 {
-      expect game.arrange(game.bench.with_gap_changed(piece, 1, :lower) else continue)
+      expect game.arrange(game.bench.with_part_making_way(piece, 1, :lower) else continue)
     }
   }
 

@@ -26,26 +26,35 @@ pub type Advice =
   // The bridge ends in `from`, and a core at this spot should carry it on.
   | drill(from: Side, spot: Spot)
 
-// `carries` is whether linked cores move together.
-pub fn advise(bench: Bench, bridge: Bridge, surveys: [Survey], carries: Bool) -> Advice {
+// `moves_together` is the switch.
+pub fn advise(bench: Bench, bridge: Bridge, surveys: [Survey], moves_together: Bool) -> Advice {
   if bridge.sled_column is not none { return :name_the_year }
 
   for piece, placed in bench.pieces {
     if bridge.is_tied[piece] { continue }
     column = useful_column(bench, bridge, placed) else continue
-    return how_to_join(bench, bridge, piece, column, carries)
+    return how_to_join(bench, bridge, piece, column, moves_together)
   }
 
-  raft_to_make(bench, bridge, carries) else where_to_drill(bench, bridge, surveys)
+  raft_to_make(bench, bridge, moves_together) else where_to_drill(bench, bridge, surveys)
 }
 
-fn how_to_join(bench: Bench, bridge: Bridge, piece: Int, column: Int, carries: Bool) -> Advice {
+fn how_to_join(
+  bench: Bench,
+  bridge: Bridge,
+  piece: Int,
+  column: Int,
+  moves_together: Bool,
+) -> Advice {
   core = bench.pieces[piece].core
   if not is_adrift(bench, bridge, core) {
-    if not carries or can_join_by_gaps(bench, bridge, piece) { return :change_gap(piece, column) }
+    if not moves_together or can_join_by_gaps(bench, bridge, piece) {
+      return :change_gap(piece, column)
+    }
   } else if slid(bench, piece, column, []) is none {
-    if not presses(bench, bridge, core, -1, carries).is_empty() { return :close_gaps(piece) }
-  } else if not carries or slid(bench, piece, column, raftmates(bench, bridge, core)) is not none {
+    if not presses(bench, bridge, core, -1, moves_together).is_empty() { return :close_gaps(piece) }
+  } else if not moves_together
+      or slid(bench, piece, column, raftmates(bench, bridge, core)) is not none {
     return :slide(piece, column)
   }
 
@@ -61,10 +70,16 @@ fn slid(bench: Bench, piece: Int, column: Int, carried: [Int]) -> List<Int>? {
 }
 
 // The layouts that one press of − or + on a core can give.
-fn presses(bench: Bench, bridge: Bridge, core: Int, years: Int, carries: Bool) -> List<List<Int>> {
+fn presses(
+  bench: Bench,
+  bridge: Bridge,
+  core: Int,
+  years: Int,
+  moves_together: Bool,
+) -> List<List<Int>> {
   var layouts = List<List<Int>>()
   for piece in bench.top_piece(core) + 1..=bench.bottom_piece(core) {
-    layouts.push(rafts.with_gap_changed(bench, bridge, piece, years, carries) else continue)
+    layouts.push(rafts.with_gap_changed(bench, bridge, piece, years, moves_together) else continue)
   }
 
   layouts
@@ -98,7 +113,7 @@ fn can_join_by_gaps(bench: Bench, before: Bridge, piece: Int) -> Bool {
 
 // A slide that only joins cores, and never parts them, so following these hints comes to an end.
 // The newest core is tried first.
-fn raft_to_make(bench: Bench, bridge: Bridge, carries: Bool) -> Advice? {
+fn raft_to_make(bench: Bench, bridge: Bridge, moves_together: Bool) -> Advice? {
   var with_switch: Advice? = none
   for core in reverse 0..bench.spots.size {
     if not is_adrift(bench, bridge, core) { continue }
@@ -106,7 +121,7 @@ fn raft_to_make(bench: Bench, bridge: Bridge, carries: Bool) -> Advice? {
     for other in 0..bench.spots.size {
       if other == core or mates.has(other) or not is_adrift(bench, bridge, other) { continue }
       column = meeting_column(bench, core, mates, other) else continue
-      if carries or mates.is_empty() { return :make_raft(core, other, column) }
+      if moves_together or mates.is_empty() { return :make_raft(core, other, column) }
       if with_switch is none { with_switch = :switch_on(core, other) }
     }
   }

@@ -250,33 +250,34 @@ pub fn Bench.part_of(self, piece: Int, part: Part) -> Stretch {
 
 // The starts with the gap above a piece made wider or narrower, by moving one part of its core and
 // the cores that that carries. It's none if they won't fit, or the gap can't be that size.
-pub fn Bench.with_gap_changed(
+pub fn Bench.with_part_making_way(
   self,
   piece: Int,
-  by: Int,
-  moving: Part,
+  years: Int,
+  part: Part,
   carried: [Int] = [],
 ) -> List<Int>? {
   // That part and those cores keep in step, and nothing else moves.
   claim if result is some(starts) {
     starts.size == @pieces.size and every i, placed in @pieces {
       is_moved = carried.has(placed.core)
-        or (placed.core == @pieces[piece].core and (i < piece) == (moving == :upper))
-      starts[i] == placed.start + if not is_moved { 0 } else if moving == :upper { -by } else { by }
+        or (placed.core == @pieces[piece].core and (i < piece) == (part == :upper))
+      starts[i]
+        == placed.start + if not is_moved { 0 } else if part == :upper { -years } else { years }
     }
   }
 
   // With nothing to carry, an open gap can be narrowed by any part that isn't from the surface.
-  claim if by == -1 and carried.is_empty() and (@gap_above(piece) else 0) > 0 {
+  claim if years == -1 and carried.is_empty() and (@gap_above(piece) else 0) > 0 {
     result is not none
-      or (moving == :upper
+      or (part == :upper
         and any i in @top_piece(@pieces[piece].core)..piece { @pieces[i].piece.is_from_surface() })
   }
 
   gap = try @gap_above(piece)
-  if not (0 <= gap + by <= longest_melt) { return none }
+  if not (0 <= gap + years <= longest_melt) { return none }
 
-  starts = @shifted(@part_of(piece, moving), carried, if moving == :upper { -by } else { by })
+  starts = @shifted(@part_of(piece, part), carried, if part == :upper { -years } else { years })
   for i, placed in @pieces {
     if not can_lie_at(placed.piece, starts[i], @columns) { return none }
   }

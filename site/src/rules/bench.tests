@@ -30,24 +30,24 @@ test "carried cores keep in step, until any of them reaches an end" {
 
 test "either part of a core can make way for a gap" {
   bench = two_cores(6)
-  expect bench.with_gap_changed(3, 1, :lower) == some([0, 2, 6, 9, 10])
-  expect bench.with_gap_changed(4, 1, :upper) == some([0, 2, 5, 7, 9])
+  expect bench.with_part_making_way(3, 1, :lower) == some([0, 2, 6, 9, 10])
+  expect bench.with_part_making_way(4, 1, :upper) == some([0, 2, 5, 7, 9])
 }
 
 test "a part that's from the surface or at the bench's end can't make way" {
-  expect two_cores(6).with_gap_changed(1, 1, :upper) is none
-  expect two_cores(0).with_gap_changed(3, 1, :upper) is none
-  expect two_cores(15).with_gap_changed(3, 1, :lower) is none
+  expect two_cores(6).with_part_making_way(1, 1, :upper) is none
+  expect two_cores(0).with_part_making_way(3, 1, :upper) is none
+  expect two_cores(15).with_part_making_way(3, 1, :lower) is none
 }
 
 test "a gap holds up to three years, and only at a crust" {
   var bench = two_cores(6)
-  expect bench.with_gap_changed(3, -1, :lower) is none
-  expect bench.with_gap_changed(2, 1, :lower) is none
+  expect bench.with_part_making_way(3, -1, :lower) is none
+  expect bench.with_part_making_way(2, 1, :lower) is none
   expect bench.arrange([0, 2, 6, 11, 12])
   expect bench.gap_above(3) == 3 and bench.gap_above(4) == 0
-  expect bench.with_gap_changed(3, 1, :lower) is none
-  expect bench.with_gap_changed(3, -1, :lower) == some([0, 2, 6, 10, 11])
+  expect bench.with_part_making_way(3, 1, :lower) is none
+  expect bench.with_part_making_way(3, -1, :lower) == some([0, 2, 6, 10, 11])
 }
 
 test "a layout that breaks a rule is refused" {
@@ -78,8 +78,8 @@ test "every move that the bench offers is one that it accepts" (moves: List<Move
   for move in moves {
     starts: List<Int>? = match move {
       :slide(is_deep, column) => bench.with_core_at(if is_deep { 1 } else { 0 }, column)
-      :widen(piece, part) => bench.with_gap_changed(piece % 5, 1, part)
-      :narrow(piece, part) => bench.with_gap_changed(piece % 5, -1, part)
+      :widen(piece, part) => bench.with_part_making_way(piece % 5, 1, part)
+      :narrow(piece, part) => bench.with_part_making_way(piece % 5, -1, part)
     }
 
     expect bench.arrange(starts else continue)

@@ -112,26 +112,26 @@ fn carried_by_part(bench: Bench, bridge: Bridge, piece: Int, part: Part) -> List
 }
 
 // What − and + do: the starts with the gap above a piece changed by some years, if that's possible.
-// `carries` is whether linked cores move together.
+// `moves_together` is the switch.
 pub fn with_gap_changed(
   bench: Bench,
   bridge: Bridge,
   piece: Int,
   years: Int,
-  carries: Bool,
+  moves_together: Bool,
 ) -> List<Int>? {
   // No other core moves if it has a green piece, or if the switch is off.
   claim if result is some(starts) {
     every i, placed in bench.pieces {
       starts[i] == placed.start
         or placed.core == bench.pieces[piece].core
-        or (carries and is_adrift(bench, bridge, placed.core))
+        or (moves_together and is_adrift(bench, bridge, placed.core))
     }
   }
 
   // With the switch off, a gap that's open can always be narrowed.
   claim if years == -1
-      and not carries
+      and not moves_together
       and (bench.gap_above(piece) else 0) > 0
       and Bridge.of(bench.pieces) returns real
       and bridge == real {
@@ -151,8 +151,13 @@ pub fn with_gap_changed(
   first = bridge.loose_part(bench, piece)
   for part in [first, first.other()] {
     if part != first and has_green(bench, bridge, bench.part_of(piece, part)) { return none }
-    carried: List<Int> = if carries { carried_by_part(bench, bridge, piece, part) } else { [] }
-    if bench.with_gap_changed(piece, years, part, carried: carried) is some(starts) {
+    carried: List<Int> = if moves_together {
+      carried_by_part(bench, bridge, piece, part)
+    } else {
+      []
+    }
+
+    if bench.with_part_making_way(piece, years, part, carried: carried) is some(starts) {
       return starts
     }
   }

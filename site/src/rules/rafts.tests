@@ -21,8 +21,8 @@ test "a core with a green piece is in no raft, and doesn't join others into one"
   expect mates([("8v", 50, 6), green, ("8v", 70, 6)]) == [[3], [], [1]]
 }
 
-fn pressed(bench: Bench, piece: Int, years: Int, carries: Bool = true) -> List<Int>? {
-  with_gap_changed(bench, Bridge.of(bench.pieces), piece, years, carries)
+fn pressed(bench: Bench, piece: Int, years: Int, moves_together: Bool = true) -> List<Int>? {
+  with_gap_changed(bench, Bridge.of(bench.pieces), piece, years, moves_together)
 }
 
 test "a part that's from the surface or at the bench's end stays, and the other moves" {
@@ -67,7 +67,7 @@ fn chain_at(column: Int) -> Bench {
 test "a part carries what hangs on it, and if that won't fit, the other part does" {
   expect pressed(chain_at(10), 2, 1) == some([0, 10, 12, 9, 12, 13])
   expect pressed(chain_at(14), 2, 1) == some([0, 13, 15, 12, 15, 16])
-  expect pressed(chain_at(14), 2, 1, carries: false) == some([0, 14, 16, 13, 15, 16])
+  expect pressed(chain_at(14), 2, 1, moves_together: false) == some([0, 14, 16, 13, 15, 16])
 }
 
 test "a core that hangs on both parts isn't carried, even if it does so through another" {
@@ -79,7 +79,7 @@ test "a core that hangs on both parts isn't carried, even if it does so through 
 test "a green part doesn't make way for one that's stuck" {
   bench = bench_of([surface, ("2r |8v", 40, 5), ("8v 2 2 2 2 2 2 2 2 2 2 2 2 2", 60, 6)])
   expect pressed(bench, 2, 1) is none
-  expect pressed(bench, 2, 1, carries: false) == some([0, 5, 7, 6])
+  expect pressed(bench, 2, 1, moves_together: false) == some([0, 5, 7, 6])
 
   // Nor does a green lower part, when the upper one has reached the start of the bench.
   expect pressed(bench_of([surface, ("8 |14 2 8 11", 40, 0)]), 2, 1) is none

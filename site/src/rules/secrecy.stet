@@ -23,13 +23,13 @@ pub proof fn the_same_ice_is_told_the_same(
   core: Int,
   column: Int,
   spot: Spot,
-  carries: Bool,
+  moves_together: Bool,
 ) {
   require look_alike(a, b)
   claim a.bridge() == b.bridge()
   claim a.bridge().compare(a.bench, core) == b.bridge().compare(b.bench, core)
-  claim advise(a.bench, a.bridge(), a.surveys(), carries)
-    == advise(b.bench, b.bridge(), b.surveys(), carries)
+  claim advise(a.bench, a.bridge(), a.surveys(), moves_together)
+    == advise(b.bench, b.bridge(), b.surveys(), moves_together)
   claim a.year_of(column) == b.year_of(column)
   claim if a.refusal_at(spot) returns one and b.refusal_at(spot) returns other { one == other }
   claim (a.cores_drilled(), a.cores_left(), a.core_limit())
@@ -44,15 +44,15 @@ pub proof fn the_same_ice_links_the_same(
   one: Int,
   other: Int,
   years: Int,
-  carries: Bool,
+  moves_together: Bool,
 ) {
   require look_alike(a, b)
   claim are_linked(a.bench, a.bridge(), one, other) == are_linked(b.bench, b.bridge(), one, other)
   claim compare_loose(a.bench, a.bridge(), one, other)
     == compare_loose(b.bench, b.bridge(), one, other)
   claim raftmates(a.bench, a.bridge(), one) == raftmates(b.bench, b.bridge(), one)
-  claim with_gap_changed(a.bench, a.bridge(), one, years, carries)
-    == with_gap_changed(b.bench, b.bridge(), one, years, carries)
+  claim with_gap_changed(a.bench, a.bridge(), one, years, moves_together)
+    == with_gap_changed(b.bench, b.bridge(), one, years, moves_together)
 }
 
 pub proof fn the_same_layout_is_taken_alike(a: Expedition, b: Expedition, starts: [Int]) {

@@ -16,9 +16,9 @@ test "valleys whose sleds differ in age are scored and hinted alike, until the y
       expect older.bridge().compare(older.bench, core) == young.bridge().compare(young.bench, core)
       expect compare_loose(older.bench, older.bridge(), 1, core)
         == compare_loose(young.bench, young.bridge(), 1, core)
-      for carries in [true, false] {
-        expect advise(older.bench, older.bridge(), older.surveys(), carries)
-          == advise(young.bench, young.bridge(), young.surveys(), carries)
+      for moves_together in [true, false] {
+        expect advise(older.bench, older.bridge(), older.surveys(), moves_together)
+          == advise(young.bench, young.bridge(), young.surveys(), moves_together)
       }
     }
   }

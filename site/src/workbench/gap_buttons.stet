@@ -59,7 +59,7 @@ data PointerDown { pointer: Int, x: F64, y: F64, was_disabled: Bool }
 // given the years by which to change the gap.
 view GapButton(piece: Int, years: Int, label: Str, children: view(), on.press: Int) {
   var down: PointerDown? = none
-  live is_disabled = game.with_gap_changed(piece, years) is none
+  live is_disabled = not game.can_change_gap(piece, years)
 
   fn begin(event: PointerEvent) {
     if event.button != 0 { return }
