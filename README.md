@@ -137,7 +137,7 @@ right move, heeds the switch, and shows the result, is only tested.
 - *− and +* never move another core that has a green piece. While the switch is off, they move no
   other core at all, and − is enabled for every open gap. The layout that an enabled one offers has
   its gap changed by just the years asked for, and no other gap changed. That the bench takes that
-  layout is only tested. (`rafts.stet`)
+  layout is only tested. (`gaps.stet`)
 - *A core's pairs of − and +* are placed at least four years apart and two from the bench's ends, and
   a pinned pair stays at its year. That a press pins its pair, and that four years is room enough, is
   only tested. (`button_places.stet`)

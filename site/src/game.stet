@@ -6,6 +6,7 @@ import ./rules/bridge { Bridge }
 import ./rules/core { Spot }
 import ./rules/expedition { CalendarYear, Expedition, sled_core }
 import ./rules/flag { Flag }
+import ./rules/gaps
 import ./rules/level { Level }
 import ./rules/logbook { Logbook }
 import ./rules/moves { Moves }
@@ -111,12 +112,12 @@ pub fn slide(core: Int, column: Int, carried: [Int]) {
 
 // Whether the gap above a piece can be changed by some years.
 pub fn can_change_gap(piece: Int, years: Int) -> Bool {
-  rafts.with_gap_changed(@bench, @bridge, piece, years, @moves_together) is not none
+  gaps.with_gap_changed(@bench, @bridge, piece, years, @moves_together) is not none
 }
 
 pub fn change_gap(piece: Int, years: Int) {
   @selected = @current.bench.pieces[piece].core
-  starts = rafts.with_gap_changed(@bench, @bridge, piece, years, @moves_together) else return
+  starts = gaps.with_gap_changed(@bench, @bridge, piece, years, @moves_together) else return
   arrange(@selected, starts)
 }
 

@@ -2,6 +2,7 @@
 import ./bench { Bench, Placed }
 import ./bridge { Bridge, ties }
 import ./core { Spot, depth_step }
+import ./gaps
 import ./rafts { is_adrift, raftmates }
 import ./stripe { Stripe, telling_run }
 import ./summers { Side }
@@ -79,7 +80,7 @@ fn presses(
 ) -> List<List<Int>> {
   var layouts = List<List<Int>>()
   for piece in bench.top_piece(core) + 1..=bench.bottom_piece(core) {
-    layouts.push(rafts.with_gap_changed(bench, bridge, piece, years, moves_together) else continue)
+    layouts.push(gaps.with_gap_changed(bench, bridge, piece, years, moves_together) else continue)
   }
 
   layouts

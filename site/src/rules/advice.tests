@@ -89,7 +89,7 @@ fn pressed(
   core = bench.pieces[piece].core
   var layouts = List<List<Int>>()
   for gap in bench.top_piece(core) + 1..=bench.bottom_piece(core) {
-    layouts.push(rafts.with_gap_changed(bench, bridge, gap, years, moves_together) else continue)
+    layouts.push(gaps.with_gap_changed(bench, bridge, gap, years, moves_together) else continue)
   }
 
   layouts
@@ -194,7 +194,7 @@ fn muddled(level: Level, number: ValleyNumber, seed: Int) -> Expedition {
     } else if rng.chance(0.3) {
       dragged(bench, bridge, rng.below(bench.spots.size), rng.below(bench.columns), moves_together)
     } else {
-      rafts.with_gap_changed(bench, bridge, rng.below(bench.pieces.size), 1, moves_together)
+      gaps.with_gap_changed(bench, bridge, rng.below(bench.pieces.size), 1, moves_together)
         else continue
     }
 

@@ -1,6 +1,6 @@
 // Matching cores, and the bridge of matches that leads down from the surface. Everything here is
 // worked out from the pieces on the bench, which carry no dates.
-import ./bench { Bench, Part, Placed }
+import ./bench { Bench, Placed }
 import ./stripe { Stripe, telling_run }
 
 // Two pieces tie if they match wherever they overlap, and that's four stripes or includes ash.
@@ -152,14 +152,4 @@ pub fn Bridge.compare(self, bench: Bench, core: Int) -> List<Comparison> {
   }
 
   comparisons
-}
-
-// The part of a core that should make way for the gap above a piece, so that no tie is broken.
-// The bench's end holds a lower part still, as a tie does.
-pub fn Bridge.loose_part(self, bench: Bench, piece: Int) -> Part {
-  core = bench.pieces[piece].core
-  is_upper_tied = @is_tied[bench.top_piece(core)..piece].has(true)
-  is_lower_tied = @is_tied[piece..bench.bottom_piece(core) + 1].has(true)
-  is_lower_held = is_lower_tied or bench.end_of(core) == bench.columns
-  if is_lower_held and not is_upper_tied { :upper } else { :lower }
 }

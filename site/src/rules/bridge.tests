@@ -52,10 +52,3 @@ test "a core is scored against the bridge, and not against itself or a loose cor
   expect bridge.compare(bench, 0).map(it => (it.column, it.is_match)) == [(5, true)]
   expect bridge.compare(bench, 2).is_empty()
 }
-
-test "a gap moves the part of a core that isn't tied" {
-  tied_below = bench_of([(surface, 0, 0), ("8 |2r 14", 30, 4)])
-  expect Bridge.of(tied_below.pieces).loose_part(tied_below, 2) == :upper
-  tied_above = bench_of([(surface, 0, 0), ("2r 14 |8", 30, 5)])
-  expect Bridge.of(tied_above.pieces).loose_part(tied_above, 2) == :lower
-}

@@ -1,4 +1,4 @@
-import ./rafts
+import ./gaps
 import ./summers { Side }
 
 type Move = drill(Side, u8) | slide(u8, u8) | widen(u8)
@@ -10,7 +10,7 @@ fn make(edit expedition: Expedition, move: Move) {
     :slide(core, column) =>
       expedition.arrange(bench.with_core_at(core % bench.spots.size, column % 64))
     :widen(piece) => expedition.arrange(
-      rafts.with_gap_changed(bench, expedition.bridge(), piece % bench.pieces.size, 1, true)
+      gaps.with_gap_changed(bench, expedition.bridge(), piece % bench.pieces.size, 1, true)
         else return
     )
   }

@@ -1,5 +1,6 @@
 import ./core { Spot }
 import ./expedition { sled_core }
+import ./gaps
 import ./level { Level }
 import ./rafts
 import ./summers { Side }
@@ -58,7 +59,7 @@ test "any game is taken back a move at a time, and keeps its cores" (
       :gap(n, widens) => {
         piece = Int(n) % bench.pieces.size
         years = if widens { 1 } else { -1 }
-        starts = rafts.with_gap_changed(bench, bridge, piece, years, true) else continue
+        starts = gaps.with_gap_changed(bench, bridge, piece, years, true) else continue
         game.arrange(bench.pieces[piece].core, starts)
         earlier.push((bench.pieces[piece].core, bench))
       }

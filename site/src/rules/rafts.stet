@@ -1,9 +1,9 @@
 // Which cores move together, because links join them.
-import ./bench { Bench, Part, Stretch }
+import ./bench { Bench, Stretch }
 import ./bridge { Bridge }
 import ./links { are_linked }
 
-fn has_green(bench: Bench, bridge: Bridge, stretch: Stretch) -> Bool {
+pub fn has_green(bench: Bench, bridge: Bridge, stretch: Stretch) -> Bool {
   claim result
     == any i, placed in bench.pieces { stretch.has(i, placed) and bridge.is_tied.get(i) != false }
 
@@ -45,7 +45,7 @@ fn hangs(bench: Bench, bridge: Bridge, stretch: Stretch, hanging: [Int], core: I
 }
 
 // The cores that hang on a stretch by links, directly or through one another.
-fn hanging_on(bench: Bench, bridge: Bridge, stretch: Stretch) -> List<Int> {
+pub fn hanging_on(bench: Bench, bridge: Bridge, stretch: Stretch) -> List<Int> {
   claim every n, core in result {
     hangs(bench, bridge, stretch, result[..n], core) and not result[..n].has(core)
   }
@@ -101,66 +101,4 @@ pub fn raftmates(bench: Bench, bridge: Bridge, core: Int) -> List<Int> {
 
   if not is_adrift(bench, bridge, core) { return [] }
   hanging_on(bench, bridge, bench.whole(core))
-}
-
-// The cores that hang on one part of a core, and not on the other.
-fn carried_by_part(bench: Bench, bridge: Bridge, piece: Int, part: Part) -> List<Int> {
-  claim every core in result { is_adrift(bench, bridge, core) }
-
-  held = hanging_on(bench, bridge, bench.part_of(piece, part.other()))
-  hanging_on(bench, bridge, bench.part_of(piece, part)).filter(core => not held.has(core))
-}
-
-// What − and + do: the starts with the gap above a piece changed by some years, if that's possible.
-// `moves_together` is the switch.
-pub fn with_gap_changed(
-  bench: Bench,
-  bridge: Bridge,
-  piece: Int,
-  years: Int,
-  moves_together: Bool,
-) -> List<Int>? {
-  // No other core moves if it has a green piece, or if the switch is off.
-  claim if result is some(starts) {
-    every i, placed in bench.pieces {
-      starts[i] == placed.start
-        or placed.core == bench.pieces[piece].core
-        or (moves_together and is_adrift(bench, bridge, placed.core))
-    }
-  }
-
-  // With the switch off, a gap that's open can always be narrowed.
-  claim if years == -1
-      and not moves_together
-      and (bench.gap_above(piece) else 0) > 0
-      and Bridge.of(bench.pieces) returns real
-      and bridge == real {
-    result is not none
-  }
-
-  // That gap changes by just those years, whichever part makes way, and no other gap changes.
-  claim if result is some(starts) {
-    every i in 1..bench.pieces.size {
-      if bench.pieces[i - 1].core == bench.pieces[i].core {
-        starts[i] - starts[i - 1]
-          == bench.pieces[i].start - bench.pieces[i - 1].start + if i == piece { years } else { 0 }
-      }
-    }
-  }
-
-  first = bridge.loose_part(bench, piece)
-  for part in [first, first.other()] {
-    if part != first and has_green(bench, bridge, bench.part_of(piece, part)) { return none }
-    carried: List<Int> = if moves_together {
-      carried_by_part(bench, bridge, piece, part)
-    } else {
-      []
-    }
-
-    if bench.with_part_making_way(piece, years, part, carried: carried) is some(starts) {
-      return starts
-    }
-  }
-
-  none
 }

@@ -2,8 +2,9 @@
 import ./advice { advise }
 import ./core { Spot }
 import ./expedition { Expedition }
+import ./gaps { with_gap_changed }
 import ./links { are_linked, compare_loose }
-import ./rafts { raftmates, with_gap_changed }
+import ./rafts { raftmates }
 import ./summers { Side }
 import ./verdict { Verdict }
 

@@ -1,6 +1,7 @@
 // Where each pair of − and + goes along its core.
 import ../rules/bench { Bench }
 import ../rules/bridge { Bridge }
+import ../rules/gaps { first_to_make_way }
 
 // A gap's − and + are this many of the narrowest columns wide. Their size is in gap_buttons.css.
 const pair_width = 4
@@ -43,7 +44,7 @@ pub fn columns_for(bench: Bench, bridge: Bridge, core: Int, pin: Pin?) -> List<I
 fn home_of(bench: Bench, bridge: Bridge, piece: Int) -> Int {
   core = bench.pieces[piece].core
   (upper, lower) = (bench.pieces[piece - 1].end(), bench.pieces[piece].start)
-  side = if bridge.loose_part(bench, piece) == :upper { lower } else { upper }
+  side = if first_to_make_way(bench, bridge, piece) == :upper { lower } else { upper }
   reach = pair_width / 2
   min(max(side, bench.start_of(core) + reach), bench.end_of(core) - reach).clamp(upper, lower)
 }

@@ -7,8 +7,8 @@ import ../play {
 }
 import ../pointers { Point, Pointer, lift, move_to, point_on, press, put_down }
 import ../rules/expedition { Expedition }
+import ../rules/gaps
 import ../rules/level { Level }
-import ../rules/rafts
 import ../words
 
 with test_tabs
@@ -150,7 +150,7 @@ test "a mouse that's held still on − closes the gap, and then does nothing" {
 }
 
 fn pressed(take expedition: Expedition, piece: Int, years: Int) -> Expedition {
-  if rafts.with_gap_changed(expedition.bench, expedition.bridge(), piece, years, true)
+  if gaps.with_gap_changed(expedition.bench, expedition.bridge(), piece, years, true)
       is some(starts) {
     expect expedition.arrange(starts)
   }
