@@ -3,7 +3,7 @@ import ./bench { Bench, Placed }
 import ./bridge { Bridge, ties }
 import ./core { Spot, depth_step }
 import ./gaps
-import ./rafts { is_adrift, raftmates }
+import ./rafts { has_green, is_adrift, raftmates }
 import ./stripe { Stripe, telling_run }
 import ./summers { Side }
 import ./survey { Survey }
@@ -40,6 +40,7 @@ pub fn advise(bench: Bench, bridge: Bridge, surveys: [Survey], moves_together: B
   raft_to_make(bench, bridge, moves_together) else where_to_drill(bench, bridge, surveys)
 }
 
+// The move that would bring a piece to a column, unless carried cores would block it.
 fn how_to_join(
   bench: Bench,
   bridge: Bridge,
@@ -48,18 +49,21 @@ fn how_to_join(
   moves_together: Bool,
 ) -> Advice {
   core = bench.pieces[piece].core
-  if not is_adrift(bench, bridge, core) {
-    if not moves_together or can_join_by_gaps(bench, bridge, piece) {
-      return :change_gap(piece, column)
-    }
-  } else if slid(bench, piece, column, []) is none {
-    if not presses(bench, bridge, core, -1, moves_together).is_empty() { return :close_gaps(piece) }
-  } else if not moves_together
-      or slid(bench, piece, column, raftmates(bench, bridge, core)) is not none {
-    return :slide(piece, column)
+
+  // A slide would pull a core's green piece out of the bridge, so it takes − and +.
+  if has_green(bench, bridge, bench.whole(core)) {
+    is_blocked = moves_together and not can_join_by_gaps(bench, bridge, piece)
+    return if is_blocked { :switch_off(piece) } else { :change_gap(piece, column) }
   }
 
-  :switch_off(piece)
+  // If even the core alone would stop short, its gaps make it too long.
+  if slid(bench, piece, column, []) is none {
+    is_blocked = presses(bench, bridge, core, -1, moves_together).is_empty()
+    return if is_blocked { :switch_off(piece) } else { :close_gaps(piece) }
+  }
+
+  is_blocked = moves_together and slid(bench, piece, column, raftmates(bench, bridge, core)) is none
+  if is_blocked { :switch_off(piece) } else { :slide(piece, column) }
 }
 
 // The starts after a slide that brings a piece to a column, or none if the slide would stop short.
