@@ -5,7 +5,7 @@ import ./paint/bench_picture { Picture }
 import ./paint/motion { Motion }
 import ./paint/pen
 import ./words
-import ./workbench/geometry
+import ./workbench/geometry { Geometry, head_height, is_too_narrow, narrowest_column }
 import ./workbench/lane { Lane }
 
 // This is in workbench.css too.
@@ -17,17 +17,15 @@ pub view Workbench() {
   var scrolled = 0.0
   var width_in_sight = 0.0
   var motion = Motion {}
-  live bench = game.bench
-  live cores_from_top = geometry.order(@bench)
-  live is_cramped = @frame_width > 0.0 and geometry.is_cramped(@bench, @frame_width)
+  live is_cramped = @frame_width > 0.0 and is_too_narrow(game.bench, @frame_width)
+  live geometry = Geometry { bench: game.bench, is_cramped: @is_cramped }
   live picture = Picture {
-    bench: @bench,
+    geometry: @geometry,
     bridge: game.bridge,
     flag: game.flag,
     selected: game.selected,
     this_year: game.current.this_year,
     width: @width,
-    is_cramped: @is_cramped,
   }
 
   // This paints whenever the picture changes, and then on each frame until it has come to rest.
@@ -38,15 +36,15 @@ pub view Workbench() {
     await next_draw()
     canvas = document.element("canvas#bench")
     head = document.element("canvas#head")
-    goal = Motion.at_rest(@bench, game.bridge.length, @is_cramped)
-    height = geometry.height(@bench, @is_cramped)
+    goal = Motion.at_rest(@geometry, game.bridge.length)
+    height = @geometry.height()
     var seconds = 1.0 / 60.0, last_frame: F64? = none
     loop {
       if pen.prefers_stillness() { @motion = goal } else { @motion.approach(goal, seconds) }
       @picture.draw(pen.prepare(canvas, @width, height) else return, @motion)
 
       // The top of the picture is copied to a canvas that sticks to the top of the window.
-      head_pen = pen.prepare(head, @width, geometry.head_height) else return
+      head_pen = pen.prepare(head, @width, head_height) else return
       head_pen.draw_image(canvas, 0, 0, @width, height)
       if @motion == goal { return }
 
@@ -69,7 +67,7 @@ pub view Workbench() {
   }
 
   if @is_cramped and @width > 0.0 {
-    sled_x = frame_padding + @width * (F64(game.flag.column) + 0.5) / F64(@bench.columns)
+    sled_x = frame_padding + @width * (F64(game.flag.column) + 0.5) / F64(game.bench.columns)
     <SledSign x={sled_x - @scrolled} frame_width={@width_in_sight}/>
   }
   <div
@@ -80,8 +78,8 @@ pub view Workbench() {
   >
     <div
       class="bench"
-      style.min-width="{@bench.columns * geometry.narrowest_column}px"
-      style.height="{geometry.height(@bench, @is_cramped)}px"
+      style.min-width="{game.bench.columns * narrowest_column}px"
+      style.height="{@geometry.height()}px"
     >
       <canvas
         id="bench"
@@ -89,9 +87,9 @@ pub view Workbench() {
         aria-label="The bench, with a bridge of {game.bridge.length.with_noun("year", "years")}"
         on.mount={follow_width(element)}
       ></canvas>
-      <canvas id="head" aria-hidden="true" style.height="{geometry.head_height}px"></canvas>
-      for core in @cores_from_top {
-        <Lane bench={@bench} core={core} is_cramped={@is_cramped}/>
+      <canvas id="head" aria-hidden="true" style.height="{head_height}px"></canvas>
+      for core in @geometry.cores_from_top() {
+        <Lane geometry={@geometry} core={core}/>
       }
     </div>
     if game.current.cores_drilled() == 0 and not game.current.is_over() {

@@ -5,7 +5,7 @@ import ../rules/bridge { Bridge, Comparison }
 import ../rules/core { Piece }
 import ../rules/flag { Flag }
 import ../rules/links
-import ../workbench/geometry { chart_height, ruler_height, tube_height }
+import ../workbench/geometry { Geometry, chart_height, ruler_height, tube_height }
 import ./colors
 import ./ice
 import ./motion { Motion }
@@ -15,19 +15,18 @@ import ./ruler { Ruler }
 const chart_bottom = ruler_height + chart_height
 
 pub data Picture {
-  bench: Bench,
+  geometry: Geometry,
   bridge: Bridge,
   flag: Flag,
   selected: Int,
   this_year: Int,
   width: F64,
-  is_cramped: Bool,
 }
 
-fn Picture.column_width(self) -> F64 { @width / F64(@bench.columns) }
+fn Picture.bench(self) -> read Bench { @geometry.bench }
+fn Picture.column_width(self) -> F64 { @width / F64(@bench().columns) }
 fn Picture.left_of(self, column: Int) -> F64 { F64(column) * @column_width() }
 fn Picture.middle_of(self, column: Int) -> F64 { @left_of(column) + @column_width() / 2.0 }
-fn Picture.top_of(self, core: Int) -> F64 { geometry.top_of(@bench, core, @is_cramped) }
 
 pub fn Picture.draw(self, pen: Pen, motion: Motion) {
   @draw_grid(pen)
@@ -35,14 +34,14 @@ pub fn Picture.draw(self, pen: Pen, motion: Motion) {
   @draw_ruler(pen)
   @draw_bridge_chart(pen, motion.bridge_length)
   @draw_loose_chart(pen)
-  for i, placed in @bench.pieces {
+  for i, placed in @bench().pieces {
     box = @box_of(i, motion)
-    if i > 0 and @bench.pieces[i - 1].core == placed.core {
+    if i > 0 and @bench().pieces[i - 1].core == placed.core {
       @draw_gap(pen, @box_of(i - 1, motion), box)
     }
   }
 
-  for i, placed in @bench.pieces {
+  for i, placed in @bench().pieces {
     box = @box_of(i, motion)
     if placed.core == @selected { @draw_snowfall_line(pen, placed.piece, box.x) }
     ice.draw_piece(
@@ -52,7 +51,7 @@ pub fn Picture.draw(self, pen: Pen, motion: Motion) {
       @bridge.is_tied[i],
       is_selected: placed.core == @selected,
     )
-    if links.is_linked(@bench, @bridge, i) { ice.draw_link_outline(pen, box) }
+    if links.is_linked(@bench(), @bridge, i) { ice.draw_link_outline(pen, box) }
   }
 
   @draw_loose_marks(pen)
@@ -62,7 +61,7 @@ fn Picture.box_of(self, piece: Int, motion: Motion) -> Box {
   Box {
     x: motion.places[piece].column * @column_width(),
     y: motion.places[piece].y,
-    width: F64(@bench.pieces[piece].piece.size()) * @column_width(),
+    width: F64(@bench().pieces[piece].piece.size()) * @column_width(),
     height: tube_height,
   }
 }
@@ -80,8 +79,8 @@ fn Picture.draw_gap(self, pen: Pen, upper: Box, lower: Box) {
 
 // A beam of color joins each stripe of the selected core to the bar that it's compared with.
 fn Picture.draw_comparisons(self, pen: Pen) {
-  bottom = @top_of(@selected)
-  for Comparison { column, is_match } in @bridge.compare(@bench, @selected) {
+  bottom = @geometry.top_of(@selected)
+  for Comparison { column, is_match } in @bridge.compare(@bench(), @selected) {
     color = if is_match { colors.bridge } else { colors.clash }
     beam = Box {
       x: @left_of(column) + 1.0,
@@ -97,9 +96,9 @@ fn Picture.draw_comparisons(self, pen: Pen) {
 
 // A tick or a cross on each loose stripe of another core that's compared with the selected one.
 fn Picture.draw_loose_marks(self, pen: Pen) {
-  for core in 0..@bench.spots.size {
-    y = @top_of(core) + 3.0
-    for Comparison { column, is_match } in links.compare_loose(@bench, @bridge, core, @selected) {
+  for core in 0..@bench().spots.size {
+    y = @geometry.top_of(core) + 3.0
+    for Comparison { column, is_match } in links.compare_loose(@bench(), @bridge, core, @selected) {
       color = if is_match { colors.snow } else { colors.clash }
       dot(pen, @middle_of(column), y, 6.0, colors.night)
       draw_mark(pen, @middle_of(column), y, is_match, color)
@@ -119,18 +118,18 @@ fn draw_mark(pen: Pen, x: F64, y: F64, is_match: Bool, color: Str) {
 fn Picture.draw_ruler(self, pen: Pen) {
   ruler = Ruler {
     this_year: @this_year,
-    columns: @bench.columns,
+    columns: @bench().columns,
     column_width: @column_width(),
     bridge_length: @bridge.length,
     flag: @flag,
   }
 
-  ruler.draw(pen, @top_of(@flag.core))
+  ruler.draw(pen, @geometry.top_of(@flag.core))
 }
 
 fn Picture.draw_grid(self, pen: Pen) {
-  height = geometry.height(@bench, @is_cramped)
-  for column in 0..@bench.columns by 2 {
+  height = @geometry.height()
+  for column in 0..@bench().columns by 2 {
     strip = Box { x: @left_of(column), y: ruler_height, width: @column_width(), height }
     fill_box(pen, strip, "#9cc8ff08")
   }
@@ -144,7 +143,7 @@ fn chart_y(share: F64) -> F64 { chart_bottom - share * (chart_height - 20.0) }
 // A bar for each year of the bridge, with a little volcano over those that have ash.
 fn Picture.draw_bridge_chart(self, pen: Pen, grown_length: F64) {
   for column in 0..@bridge.length {
-    stripe = @bridge.stripe_at(@bench.pieces, column) else continue
+    stripe = @bridge.stripe_at(@bench().pieces, column) else continue
     top = chart_y(ice.share(stripe) * (grown_length - F64(column)).clamp(0.0, 1.0))
     bar = Box {
       x: @left_of(column) + 1.5,
@@ -163,9 +162,10 @@ fn Picture.draw_bridge_chart(self, pen: Pen, grown_length: F64) {
 // A bar for each of those loose stripes. It's narrow and clear, since the bridge or a third core
 // may have one in the same column.
 fn Picture.draw_loose_chart(self, pen: Pen) {
-  for core in 0..@bench.spots.size {
-    for Comparison { column, .. } in links.compare_loose(@bench, @bridge, core, @selected) {
-      stripe = links.loose_stripe(@bench, @bridge, core, column) else panic("it was just compared")
+  for core in 0..@bench().spots.size {
+    for Comparison { column, .. } in links.compare_loose(@bench(), @bridge, core, @selected) {
+      stripe =
+        links.loose_stripe(@bench(), @bridge, core, column) else panic("it was just compared")
       top = chart_y(ice.share(stripe))
       width = @column_width() * 0.6
       bar = Box { x: @middle_of(column) - width / 2.0, y: top, width, height: chart_bottom - top }

@@ -1,17 +1,16 @@
 // Where things are drawn while they glide to where they belong.
-import ../rules/bench { Bench }
-import ../workbench/geometry
+import ../workbench/geometry { Geometry }
 
 pub data Place { column: F64, y: F64 }
 
 // There's a place for each piece on the bench.
 pub data Motion { places: List<Place> = [], bridge_length: F64 = 0.0 }
 
-pub fn Motion.at_rest(bench: Bench, bridge_length: Int, is_cramped: Bool) -> Motion {
+pub fn Motion.at_rest(geometry: Geometry, bridge_length: Int) -> Motion {
   Motion {
-    places: bench.pieces.map(placed => Place {
+    places: geometry.bench.pieces.map(placed => Place {
       column: F64(placed.start),
-      y: geometry.top_of(bench, placed.core, is_cramped),
+      y: geometry.top_of(placed.core),
     }),
     bridge_length: F64(bridge_length),
   }

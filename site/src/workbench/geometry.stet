@@ -21,28 +21,32 @@ const first_lane = ruler_height + chart_height + 20.0
 const caption_height = 39.0
 
 // Whether a frame is too narrow to show the whole bench, with captions beside the cores.
-pub fn is_cramped(bench: Bench, frame_width: F64) -> Bool {
+pub fn is_too_narrow(bench: Bench, frame_width: F64) -> Bool {
   frame_width < F64(max(narrowest_frame, bench.columns * narrowest_column))
 }
 
 // The share of the bench's width that some columns take.
 pub fn percent(bench: Bench, columns: Int) -> F64 { 100.0 * F64(columns) / F64(bench.columns) }
 
+// A bench as it's fitted to its frame. A cramped one scrolls, and has each caption above its core.
+pub data Geometry { bench: Bench, is_cramped: Bool }
+
 // Each core has a lane, and deeper ones are lower down, so that a bridge looks like a staircase.
-pub fn order(bench: Bench) -> List<Int> {
-  List.filled_by(bench.spots.size, core => core).sorted_by(core => bench.spots[core].top)
+pub fn Geometry.cores_from_top(self) -> List<Int> {
+  List.filled_by(@bench.spots.size, core => core).sorted_by(core => @bench.spots[core].top)
 }
 
-pub fn top_of(bench: Bench, core: Int, cramped: Bool) -> F64 {
-  lane = order(bench).find(core) else panic("there's no such core")
-  bottom_of_lanes(lane + 1, cramped) - lane_height
+pub fn Geometry.top_of(self, core: Int) -> F64 {
+  lane = @cores_from_top().find(core) else panic("there's no such core")
+  @bottom_of_lanes(lane + 1) - lane_height
 }
 
-pub fn height(bench: Bench, cramped: Bool) -> F64 {
-  fewest_lanes = if cramped { 4 } else { 6 }
-  bottom_of_lanes(max(fewest_lanes, bench.spots.size), cramped)
+// A new bench has some empty lanes, for the welcome and then for the first cores.
+pub fn Geometry.height(self) -> F64 {
+  fewest_lanes = if @is_cramped { 4 } else { 6 }
+  @bottom_of_lanes(max(fewest_lanes, @bench.spots.size))
 }
 
-fn bottom_of_lanes(count: Int, cramped: Bool) -> F64 {
-  first_lane + F64(count) * (lane_height + if cramped { caption_height } else { 0.0 })
+fn Geometry.bottom_of_lanes(self, count: Int) -> F64 {
+  first_lane + F64(count) * (lane_height + if @is_cramped { caption_height } else { 0.0 })
 }
