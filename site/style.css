@@ -73,7 +73,7 @@ dialog h2 { font-family: var(--font-heading); font-size: 1.4rem; font-weight: 50
 @media (max-width: 520px) {
   .valley-name { width: 100%; }
 
-  /* This leaves the bench its 352 pixels in workbench.css. */
+  /* This leaves the bench its 352 pixels in frame.css. */
   .panel:not(.site) { margin-inline: clamp(-7px, (100% - 354px) / 2, 0px); }
 }
 

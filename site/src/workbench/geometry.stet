@@ -20,9 +20,12 @@ const first_lane = ruler_height + chart_height + 20.0
 // On a cramped bench, each caption goes above its core. This is in lane.css too.
 const caption_height = 39.0
 
-// Whether a frame is too narrow to show the whole bench, with captions beside the cores.
-pub fn is_too_narrow(bench: Bench, frame_width: F64) -> Bool {
-  frame_width < F64(max(narrowest_frame, bench.columns * narrowest_column))
+// At each side of the bench, for the outlines of a core that lies at its end.
+pub const frame_padding = 4.0
+
+// Whether a frame has too little room to show the whole bench, with captions beside the cores.
+pub fn is_too_narrow(bench: Bench, room: F64) -> Bool {
+  room < F64(max(narrowest_frame, bench.columns * narrowest_column))
 }
 
 // The share of the bench's width that some columns take.
