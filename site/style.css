@@ -17,6 +17,32 @@
   --faint: #9db4cc;
 }
 
+/* The bench's measurements that only style sheets use. The rest are in src/workbench/geometry.stet. */
+:root {
+  --panel-padding: 12px;
+  --panel-border: 1px;
+
+  /* The longest core is 27 columns of 13 pixels, which is 351, and the frame has to show it whole. */
+  --narrowest-frame: 352px;
+
+  /* A cramped frame usually leaves this much of the window's height for the hint and the tools. */
+  --usual-space-by-frame: 140px;
+
+  /* But it takes from that to show the head and four lanes, which are 486 pixels, without scrolling. */
+  --wanted-frame-height: 490px;
+
+  /* It always leaves this much, so that it's easy to bring all of it into the window. */
+  --least-space-by-frame: 40px;
+
+  /* What lies over what. − and + are over the handles, and a pinned pair is over the others, so that
+     the margin round a neighbor's button can't take the next press. They all scroll under the head,
+     and the sled's sign stands on that. */
+  --z-gap-buttons: 1;
+  --z-pinned-buttons: 2;
+  --z-head: 3;
+  --z-sled-sign: 4;
+}
+
 html, body { background: var(--night); }
 
 main {
@@ -44,8 +70,8 @@ dialog h2 { font-family: var(--font-heading); font-size: 1.4rem; font-weight: 50
 
 .panel {
   min-width: 0;
-  padding: 12px;
-  border: 1px solid var(--edge);
+  padding: var(--panel-padding);
+  border: var(--panel-border) solid var(--edge);
   border-radius: 14px;
   background: var(--panel);
 }
@@ -73,8 +99,11 @@ dialog h2 { font-family: var(--font-heading); font-size: 1.4rem; font-weight: 50
 @media (max-width: 520px) {
   .valley-name { width: 100%; }
 
-  /* This leaves the bench its 352 pixels in frame.css. */
-  .panel:not(.site) { margin-inline: clamp(-7px, (100% - 354px) / 2, 0px); }
+  /* The bench's panel spreads into the page's margins, until the frame fits inside its border. Seven
+     pixels at each side are enough for that in a window of 360. */
+  .panel:not(.site) {
+    margin-inline: clamp(-7px, (100% - var(--narrowest-frame)) / 2 - var(--panel-border), 0px);
+  }
 }
 
 /* A high-contrast theme can't recolor a canvas, and would wipe out what speaks by color alone. So

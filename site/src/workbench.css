@@ -1,5 +1,6 @@
 .bench { position: relative; }
 
+/* It lies over the empty lanes, just below the two opening cores. */
 .welcome {
   position: absolute;
   top: 270px;

@@ -2,7 +2,7 @@
 import ./game
 import ./workbench/canvas { Canvas }
 import ./workbench/frame { Frame }
-import ./workbench/geometry { Geometry, is_too_narrow, narrowest_column }
+import ./workbench/geometry { Geometry, caption_room, head_height, is_too_narrow, narrowest_column }
 import ./workbench/lane { Lane }
 
 pub view Workbench() {
@@ -14,6 +14,8 @@ pub view Workbench() {
   <Frame geometry={@geometry} bench_width={@bench_width} room={edit @room}>
     <div
       class="bench"
+      style.--head-height="{head_height}px"
+      style.--caption-room="{caption_room}px"
       style.min-width="{game.bench.columns * narrowest_column}px"
       style.height="{@geometry.height()}px"
     >

@@ -2,12 +2,26 @@
 
 /* The head can only stick to what scrolls, so a frame that scrolls sideways scrolls down too. It has
    to fit in the window, or the page would scroll the head away. */
-.bench-scroller.cramped { overflow: auto; max-height: clamp(100svh - 140px, 490px, 100svh - 40px); }
+.bench-scroller.cramped {
+  overflow: auto;
+  max-height: clamp(
+    100svh - var(--usual-space-by-frame),
+    var(--wanted-frame-height),
+    100svh - var(--least-space-by-frame)
+  );
+}
 
-/* On the narrowest phones it spreads into the margins, since the longest core takes 351 pixels. */
-.bench-scroller { margin-inline: clamp(-12px, (100% - 352px) / 2, 0px); }
+/* On the narrowest phones it spreads into its panel's padding. */
+.bench-scroller { margin-inline: clamp(-1 * var(--panel-padding), (100% - var(--narrowest-frame)) / 2, 0px); }
 
-.sled-sign { position: relative; z-index: 4; display: flex; align-items: start; justify-content: end; height: 0; }
+.sled-sign {
+  position: relative;
+  z-index: var(--z-sled-sign);
+  display: flex;
+  align-items: start;
+  justify-content: end;
+  height: 0;
+}
 .sled-sign.left { justify-content: start; }
 .sled-sign button {
   width: auto;

@@ -1,7 +1,7 @@
 .gap {
   position: absolute;
   top: 100%;
-  z-index: 1;
+  z-index: var(--z-gap-buttons);
   display: flex;
   align-items: center;
   translate: -50% 1px;
@@ -13,12 +13,12 @@
   line-height: 16px;
   user-select: none;
 }
-/* The margin round a neighbor's button mustn't take the next press. */
-.gap.pinned { z-index: 2; }
+.gap.pinned { z-index: var(--z-pinned-buttons); }
 :global(.selected) .gap, .gap:hover { border-color: var(--crust); }
 
 .lost { padding: 0 8px; white-space: nowrap; }
 
+/* A pair has to be about as narrow as pair_width in button_places.stet says. */
 .gap button {
   position: relative;
   width: 22px;

@@ -1,31 +1,38 @@
 // Where things go on the bench, in CSS pixels. The canvas and the controls above it both use this.
+// The style sheets are handed what they need of it, and what only they need is in style.css.
 import ../rules/bench { Bench }
 
 pub const ruler_height = 26.0
 pub const chart_height = 84.0
 
-// The ruler, the chart and the marks under it, which stay in sight as the lanes scroll.
-pub const head_height = ruler_height + chart_height + 15.0
+// The ticks and crosses under the chart.
+const marks_height = 15.0
+
+// The head is what stays in sight as the lanes scroll.
+pub const head_height = ruler_height + chart_height + marks_height
+
+// A core's handle reaches this far above it, and mustn't be under the head.
+const first_lane = head_height + 5.0
+
+// A lane has its core's tube at the top, and the − and + below that.
 pub const lane_height = 50.0
 pub const tube_height = 28.0
+
+// On a cramped bench, each lane has this much above it, for a caption's two lines and some space.
+pub const caption_room = 39.0
+
+// The frame has this at each side, for the focus ring of a core that lies at the bench's end.
+pub const frame_padding = 4.0
 
 // Below this, stripes are too thin to tell apart, and the bench scrolls sideways.
 pub const narrowest_column = 13
 
 // Below this, there's no room for a caption beside its core.
-const narrowest_frame = 600
-
-const first_lane = ruler_height + chart_height + 20.0
-
-// On a cramped bench, each caption goes above its core. This is in lane.css too.
-const caption_height = 39.0
-
-// At each side of the bench, for the outlines of a core that lies at its end.
-pub const frame_padding = 4.0
+const narrowest_for_captions = 600
 
 // Whether a frame has too little room to show the whole bench, with captions beside the cores.
 pub fn is_too_narrow(bench: Bench, room: F64) -> Bool {
-  room < F64(max(narrowest_frame, bench.columns * narrowest_column))
+  room < F64(max(narrowest_for_captions, bench.columns * narrowest_column))
 }
 
 // The share of the bench's width that some columns take.
@@ -51,5 +58,5 @@ pub fn Geometry.height(self) -> F64 {
 }
 
 fn Geometry.bottom_of_lanes(self, count: Int) -> F64 {
-  first_lane + F64(count) * (lane_height + if @is_cramped { caption_height } else { 0.0 })
+  first_lane + F64(count) * (lane_height + if @is_cramped { caption_room } else { 0.0 })
 }
