@@ -90,7 +90,8 @@ fn presses(
   layouts
 }
 
-fn arranged(bench: Bench, starts: [Int]) -> Bench {
+// A copy of the bench on which to try out a move. The bench offered it, so a refusal is a bug.
+fn trial_bench(bench: Bench, starts: [Int]) -> Bench {
   var trial = copy bench
   if not trial.arrange(starts) { panic("the bench refused a move that it offered") }
   trial
@@ -103,7 +104,7 @@ fn can_join_by_gaps(bench: Bench, before: Bridge, piece: Int) -> Bool {
   (from, to) = (bench.top_piece(core), bench.bottom_piece(core) + 1)
   var layouts: List<List<Int>> = [bench.starts()], tried = 0
   while tried < layouts.size {
-    trial = arranged(bench, layouts[tried])
+    trial = trial_bench(bench, layouts[tried])
     bridge = Bridge.of(trial.pieces)
     if bridge.is_tied[piece] and bridge.length >= before.length { return true }
     for starts in [1, -1].flat_map(years => presses(trial, bridge, core, years, true)) {
@@ -144,7 +145,7 @@ fn meeting_column(bench: Bench, core: Int, carried: [Int], other: Int) -> Int? {
         if not ties(moved, target) { continue }
 
         // There's no raft if the slide would turn one of them green.
-        trial = arranged(bench, slid(bench, piece, column, carried) else continue)
+        trial = trial_bench(bench, slid(bench, piece, column, carried) else continue)
         if raftmates(trial, Bridge.of(trial.pieces), core).has(other) {
           return trial.start_of(core)
         }

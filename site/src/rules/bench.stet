@@ -116,17 +116,8 @@ pub fn Bench.arrange(edit self, starts: [Int]) -> Bool {
   true
 }
 
-pub fn accepts(take bench: Bench, starts: [Int]) -> Bool { bench.arrange(starts) }
-
-// Any layout that these cores could have is accepted, whatever layout they have now.
-pub proof fn every_legal_layout_is_taken(bench: Bench, wanted: Bench) {
-  require bench.columns == wanted.columns and bench.pieces.size == wanted.pieces.size
-  require every i, placed in wanted.pieces {
-    placed.core == bench.pieces[i].core and placed.piece == bench.pieces[i].piece
-  }
-
-  claim accepts(bench, wanted.starts())
-}
+// An earlier layout, in which the cores that have been drilled since stay where they are now.
+pub fn put_back(earlier: [Int], now: [Int]) -> List<Int> { earlier + now[earlier.size..] }
 
 // The places in `pieces` of a core's top and bottom pieces.
 pub fn Bench.top_piece(self, core: Int) -> Int {
@@ -211,28 +202,6 @@ pub fn Bench.with_core_at(self, core: Int, column: Int, carried: [Int] = []) -> 
   }
 
   @shifted(@whole(core), carried, by)
-}
-
-// So the bench takes every slide, and none is ever dropped or half made.
-pub proof fn every_slide_is_taken(
-  bench: Bench,
-  core: Int,
-  column: Int,
-  carried: [Int],
-  starts: [Int],
-) {
-  require starts == bench.with_core_at(core, column, carried: carried)
-  claim accepts(bench, starts)
-
-  pieces = bench.pieces
-  prove every i, placed in pieces { starts[i] == 0 or not placed.piece.is_from_surface() }
-  prove every lower in 0..pieces.size {
-    every upper in 0..lower {
-      if pieces[upper].core == pieces[lower].core {
-        starts[lower] - starts[upper] == pieces[lower].start - pieces[upper].start
-      }
-    }
-  }
 }
 
 // The part of a core that makes way when a gap changes.

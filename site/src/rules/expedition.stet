@@ -1,6 +1,7 @@
 // One game, from the first core to the answer. The valley is private, so until the answer is in,
 // the rest of the page can only see the bench and the radar survey.
 import ./bench { Bench }
+import ./bench_proofs { laid }
 import ./bridge { Bridge }
 import ./core { Piece, Spot }
 import ./dating { a_bridge_never_lies, a_tie_never_lies, belongs_at, true_age, was_cut_at }
@@ -78,12 +79,6 @@ pub spec fn Expedition.core_at(self, spot: Spot) -> [Piece] {
   core.cut(@valley.glacier(spot.side).stripes(), spot)
 }
 
-// `Bench.lay`, in a form that a claim can call.
-pub fn laid(take bench: Bench, spot: Spot, pieces: [Piece], near: Int) -> Bench {
-  bench.lay(spot, pieces, near)
-  bench
-}
-
 fn Expedition.bring_up(edit self, spot: Spot, column: Int) {
   proved require not @is_over() and @cores_left() > 0 and not @bench.spots.has(spot)
 
@@ -148,7 +143,6 @@ pub fn Expedition.drill(edit self, spot: Spot) -> Bool {
 }
 
 pub fn Expedition.arrange(edit self, starts: [Int]) -> Bool {
-  claim if old @is_over() { identical(self, old self) }
   claim if result { @bench.starts() == starts } else { identical(self, old self) }
   claim @bench.spots == old @bench.spots and @answer == old @answer
 

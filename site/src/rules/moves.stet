@@ -1,8 +1,7 @@
 // The moves that Undo can take back.
 import extra/undo
-import ./bench { Bench, accepts }
-import ./core { Piece, Spot }
-import ./expedition { Expedition, laid }
+import ./bench { Bench, put_back }
+import ./expedition { Expedition }
 
 // The core that was moved, and where every piece lay before.
 data Move { core: Int, starts: List<Int> }
@@ -63,50 +62,4 @@ pub fn Moves.undo(edit self, edit expedition: Expedition) -> Int? {
   starts = put_back(move.starts, expedition.bench.starts())
   if not expedition.arrange(starts) { panic("the bench refused its own old layout") }
   move.core
-}
-
-// An earlier layout, in which the cores that have been drilled since stay where they are now.
-fn put_back(earlier: [Int], now: [Int]) -> List<Int> { earlier + now[earlier.size..] }
-
-// Whether a bench has all the cores of an earlier one, wherever they lie, and perhaps some more.
-spec fn follows(later: Bench, earlier: Bench) -> Bool {
-  later.columns == earlier.columns
-    and later.spots.size >= earlier.spots.size
-    and later.pieces.size >= earlier.pieces.size
-    and every i, placed in later.pieces {
-      if i < earlier.pieces.size {
-        placed.core == earlier.pieces[i].core and placed.piece == earlier.pieces[i].piece
-      } else {
-        placed.core >= earlier.spots.size
-      }
-    }
-}
-
-// A bench only changes by a new layout or a new core, so it follows each one that came before it.
-pub proof fn play_keeps_the_cores(
-  now: Bench,
-  earlier: Bench,
-  starts: [Int],
-  spot: Spot,
-  pieces: [Piece],
-  near: Int,
-) {
-  require now == earlier or follows(now, earlier)
-  claim follows(arranged(now, starts), earlier)
-  claim if laid(now, spot, pieces, near) returns next { follows(next, earlier) }
-}
-
-// So an earlier layout is given back exactly, and no newer core moves. The bench always accepts
-// that, because each core lies wholly as it did then or wholly as it does now.
-pub proof fn each_piece_goes_back(now: Bench, earlier: Bench, starts: [Int]) {
-  require follows(now, earlier) and starts == put_back(earlier.starts(), now.starts())
-  claim accepts(now, starts)
-  claim every i, placed in arranged(now, starts).pieces {
-    placed == if i < earlier.pieces.size { earlier.pieces[i] } else { now.pieces[i] }
-  }
-}
-
-fn arranged(take bench: Bench, starts: [Int]) -> Bench {
-  _ = bench.arrange(starts)
-  bench
 }

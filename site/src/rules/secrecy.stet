@@ -58,22 +58,24 @@ pub proof fn the_same_ice_links_the_same(
 
 pub proof fn the_same_layout_is_taken_alike(a: Expedition, b: Expedition, starts: [Int]) {
   require look_alike(a, b)
-  claim look_alike(arranged(a, starts), arranged(b, starts))
+  claim look_alike(after_arranging(a, starts), after_arranging(b, starts))
 }
 
 pub proof fn the_same_core_arrives_alike(a: Expedition, b: Expedition, spot: Spot) {
   require look_alike(a, b) and identical(a.core_at(spot), b.core_at(spot))
-  claim if drilled(a, spot) returns one and drilled(b, spot) returns other {
+  claim if after_drilling(a, spot) returns one and after_drilling(b, spot) returns other {
     look_alike(one, other)
   }
 }
 
-fn arranged(take expedition: Expedition, starts: [Int]) -> Expedition {
+// These two let the claims above play on in a copy. They stay private, since any code that could
+// drill in a copy could work out the dates.
+fn after_arranging(take expedition: Expedition, starts: [Int]) -> Expedition {
   _ = expedition.arrange(starts)
   expedition
 }
 
-fn drilled(take expedition: Expedition, spot: Spot) -> Expedition {
+fn after_drilling(take expedition: Expedition, spot: Spot) -> Expedition {
   _ = expedition.drill(spot)
   expedition
 }
