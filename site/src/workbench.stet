@@ -6,12 +6,13 @@ import ./workbench/geometry { Geometry, caption_room, head_height, is_too_narrow
 import ./workbench/lane { Lane }
 
 pub view Workbench() {
+  // Both are 0 until they have been measured.
   var room = 0.0
   var bench_width = 0.0
   live is_cramped = @room > 0.0 and is_too_narrow(game.bench, @room)
   live geometry = Geometry { bench: game.bench, is_cramped: @is_cramped }
 
-  <Frame geometry={@geometry} bench_width={@bench_width} room={edit @room}>
+  <Frame geometry={@geometry} bench_width={@bench_width} on.measure={@room = value}>
     <div
       class="bench"
       style.--head-height="{head_height}px"
@@ -19,7 +20,7 @@ pub view Workbench() {
       style.min-width="{game.bench.columns * narrowest_column}px"
       style.height="{@geometry.height()}px"
     >
-      <Canvas geometry={@geometry} width={edit @bench_width}/>
+      <Canvas geometry={@geometry} on.measure={@bench_width = value}/>
       for core in @geometry.cores_from_top() { <Lane geometry={@geometry} core={core}/> }
     </div>
     if game.current.cores_drilled() == 0 and not game.current.is_over() {

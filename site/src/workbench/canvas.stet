@@ -6,8 +6,9 @@ import ../paint/motion { Motion }
 import ../paint/pen
 import ./geometry { Geometry, head_height }
 
-// It keeps `width` up to date, which is 0 until the canvas has been measured.
-pub view Canvas(geometry: Geometry, edit width: F64) {
+// `on.measure` is told the canvas's width whenever that changes, and nothing is painted until then.
+pub view Canvas(geometry: Geometry, on.measure: F64) {
+  var width = 0.0
   var motion = Motion {}
   live picture = Picture {
     geometry,
@@ -45,7 +46,10 @@ pub view Canvas(geometry: Geometry, edit width: F64) {
   }
 
   fn follow_width(canvas: HTMLCanvasElement) {
-    ResizeObserver(_ => @width = F64(canvas.client_width)).observe(canvas)
+    ResizeObserver(_ => {
+      @width = F64(canvas.client_width)
+      on.measure(@width)
+    }).observe(canvas)
   }
 
   <canvas

@@ -4,16 +4,15 @@ import ../game
 import ../words
 import ./geometry { Geometry, frame_padding }
 
-// It keeps `room` up to date, which is the width that it has for the bench, or 0 until that has
-// been measured. A scroll bar counts as room, or else having one could be what keeps a bench
-// cramped.
-pub view Frame(geometry: Geometry, bench_width: F64, edit room: F64, children: view()) {
+// `on.measure` is told the width that the frame has for the bench, whenever that changes. A scroll
+// bar counts as room, or else having one could be what keeps a bench cramped.
+pub view Frame(geometry: Geometry, bench_width: F64, children: view(), on.measure: F64) {
   var scrolled = 0.0
   var width_in_sight = 0.0
 
   fn follow_width(frame: HTMLDivElement) {
     ResizeObserver(_ => {
-      @room = F64(frame.offset_width) - 2.0 * frame_padding
+      on.measure(F64(frame.offset_width) - 2.0 * frame_padding)
       @width_in_sight = F64(frame.client_width)
       @scrolled = frame.scroll_left
     }).observe(frame)
