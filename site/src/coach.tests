@@ -1,10 +1,10 @@
 import test_tabs { BrowserTab, css }
-import ./play { drill, open_game, slide_to_column }
+import ./play { drill, open_game, progress_of, slide_to_column }
 
 with test_tabs
 
 fn says(tab: BrowserTab, progress: Str, hint: Str) -> Bool {
-  tab.texts(css(".coach h2")) == [progress] and tab.texts(css(".hint"))[0].starts_with(hint)
+  progress_of(tab) == progress and tab.texts(css(".hint"))[0].starts_with(hint)
 }
 
 test "doing what the hints say builds the bridge" {

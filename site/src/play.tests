@@ -126,6 +126,9 @@ pub fn drill(tab: BrowserTab, side: Str, top: Int) {
   tab.click(css(".drill"))
 }
 
+// What the coach says of the bridge.
+pub fn progress_of(tab: BrowserTab) -> Text { tab.texts(css(".coach h2")).join("") }
+
 pub fn bridge_of(tab: BrowserTab) -> Text {
   tab.name_of(css("#bench")).replace("The bench, with a bridge of ", "")
 }
@@ -164,7 +167,7 @@ pub fn with_raft_of_three() -> BrowserTab {
   tab = with_core_1_at(2009)
   tab.click("Widen gap 1 of Core 1")
   drill(tab, "East", 0)
-  expect tab.texts(css(".coach h2")) == ["The bridge reaches back to 2017."]
+  expect progress_of(tab) == "The bridge reaches back to 2017."
   drill(tab, "West", 55)
   expect year_of(tab, "Core 3") == 2016 and rafts(tab) == List.filled(3, "raft of 3")
   tab

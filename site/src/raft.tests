@@ -1,8 +1,8 @@
 // Links and rafts on the page. The first valley's layers are in play.tests.
 import test_tabs { BrowserTab, TestColor, css }
 import ./play {
-  bench_color, drag_to_year, drill, handle, lane_y, loose_score_of, open_game, pair, pull_to_years,
-  raft_switch, rafts, score_of, with_core_1_at, with_raft_of_three, year_of,
+  bench_color, drag_to_year, drill, handle, lane_y, loose_score_of, open_game, pair, progress_of,
+  pull_to_years, raft_switch, rafts, score_of, with_core_1_at, with_raft_of_three, year_of,
 }
 
 with test_tabs
@@ -117,7 +117,7 @@ test "a raft that's brought to the bridge turns green together, and earns three 
   tab = with_raft_of_three()
   drag_to_year(tab, "Sled core", 2009)
   expect pair(tab) == (2013, 2009) and year_of(tab, "Core 3") == 2020 and rafts(tab).is_empty()
-  expect tab.texts(css(".coach h2")) == ["The bridge reaches the sled."]
+  expect progress_of(tab) == "The bridge reaches the sled."
   play.name_year(tab, 1999)
   expect tab.name_of(css(".stars")) == "3 of 3 stars"
 }

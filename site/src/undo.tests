@@ -1,8 +1,8 @@
 // Undo on the page. The first valley's layers are in play.tests.
 import test_tabs { css, wait }
 import ./play {
-  drag_to_year, gap_of, handle, open_game, pair, point_in_lane, pull_to_years, raft_switch, rafts,
-  selected, with_core_1_at, year_of,
+  drag_to_year, gap_of, handle, open_game, pair, point_in_lane, progress_of, pull_to_years,
+  raft_switch, rafts, selected, with_core_1_at, year_of,
 }
 import ./pointers { lift, move_to, point_on, press, put_down }
 
@@ -75,10 +75,10 @@ test "Undo mends a broken bridge, and costs no stars" {
   drag_to_year(tab, "Sled core", 2009)
   tab.press_in(handle("Core 1"), "End")
   expect pair(tab) == (2005, 2009)
-  expect tab.texts(css(".coach h2")) == ["The bridge reaches back to 2010."]
+  expect progress_of(tab) == "The bridge reaches back to 2010."
   tab.click("Undo")
   expect pair(tab) == (2013, 2009)
-  expect tab.texts(css(".coach h2")) == ["The bridge reaches the sled."]
+  expect progress_of(tab) == "The bridge reaches the sled."
   play.name_year(tab, 1999)
   expect tab.name_of(css(".stars")) == "3 of 3 stars"
 }

@@ -1,6 +1,8 @@
 // What the bench shows. The first valley's layers are in play.tests.
 import test_tabs { TestColor, css }
-import ./play { bench_color, handle, is_snow, lane_y, open_game, slide_to_column, years_of }
+import ./play {
+  bench_color, handle, is_snow, lane_y, open_game, progress_of, slide_to_column, years_of,
+}
 
 with test_tabs
 
@@ -76,7 +78,7 @@ test "when another core brings the sled to the bridge, the flag stands over that
     + `{"side":"west","top":65},{"side":"west","top":120},{"side":"east","top":90},`
     + `{"side":"east","top":140}],"starts":[0,7,22,0,8,16,23,10,16,19]}`
   play.load_save(tab, saved)
-  expect tab.texts(css(".coach h2")) == ["The bridge reaches the sled."]
+  expect progress_of(tab) == "The bridge reaches the sled."
   expect bench_color(tab, 28.5, 1.0) == flag_red and bench_color(tab, 32.5, 1.0) != flag_red
 }
 
